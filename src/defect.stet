@@ -1,0 +1,102 @@
+// A building defect, and the filter choices that it counts under.
+import unicode
+
+pub type Category = trade | status | contractor | location
+
+// A defect as someone typed it. A blank contractor means that there's none yet.
+pub data Draft {
+  id: Text,
+  description: Text = "",
+  trade: Text,
+  status: Text,
+  contractor: Text = "",
+  locations: List<Text>,
+}
+
+// A defect whose names have been checked and trimmed. Each location is a path from the outside in,
+// such as "Blk 1/L2/Kitchen".
+pub type Defect {
+  pub readonly id: Text,
+  pub readonly description: Text,
+  pub readonly trade: Text,
+  pub readonly status: Text,
+  pub readonly contractor: Text?,
+  pub readonly locations: List<Text>,
+}
+
+pub table Flaw      | message: Str {
+  blank             | "can't be blank"
+  blank_part        | "can't have a blank part between slashes"
+  control_character | "can't have a control character"
+  semicolon         | "can't have a semicolon, which separates locations"
+}
+
+pub data BadName { field: Text, flaw: Flaw }
+
+pub BadName is Shown {
+  fn text(self) -> Text { "the {@field} {@flaw.message}" }
+}
+
+fn clean_name(field: Str, typed: Str) -> Text {
+  name = unicode.trim(typed)
+  if name.is_empty() { fail BadName { field, flaw: :blank } }
+  for character in name.chars {
+    if character.is_unsafe_to_print() { fail BadName { field, flaw: :control_character } }
+  }
+
+  name
+}
+
+fn clean_location(typed: Str) -> Text {
+  field = Category.location.name
+  path = clean_name(field, typed)
+  if path.has(';') { fail BadName { field, flaw: :semicolon } }
+  parts = path.split('/').map(part => unicode.trim(part))
+  if parts.any(part => part.is_empty()) { fail BadName { field, flaw: :blank_part } }
+  parts.join("/")
+}
+
+pub fn clean_id(typed: Str) -> Text { clean_name("id", typed) }
+
+// Returns a value as it's stored. Filters go through this too, so that they match what was saved.
+pub fn Category.clean(self, typed: Str) -> Text {
+  if self is :location { clean_location(typed) } else { clean_name(@name, typed) }
+}
+
+// Returns the places that hold `value`, outermost first, and then `value` itself. Only locations
+// nest, so the slash in a contractor such as "Ravi s/o Muthu" is part of the name.
+pub fn Category.lineage(self, value: Str) -> List<Str> {
+  var choices = List<Str>()
+  if self is :location {
+    for at, byte in value.bytes {
+      if byte == '/' { choices.push(value[..at]) }
+    }
+  }
+
+  choices.push(value)
+  choices
+}
+
+pub fn Defect.of(draft: Draft) -> Defect {
+  id = clean_id(draft.id)
+  if draft.locations.is_empty() { fail BadName { field: Category.location.name, flaw: :blank } }
+  is_assigned = not unicode.trim(draft.contractor).is_empty()
+  Defect {
+    id,
+    description: unicode.trim(draft.description),
+    trade: Category.trade.clean(draft.trade),
+    status: Category.status.clean(draft.status),
+    contractor: if is_assigned { Category.contractor.clean(draft.contractor) } else { none },
+    locations: Set.of(draft.locations.map(typed => clean_location(typed))).keys(),
+  }
+}
+
+// Returns the choices that show this defect. A floor is there once for each of its tagged rooms.
+pub fn Defect.choices(self, category: Category) -> List<Str> {
+  match category {
+    :trade => [@trade[..]]
+    :status => [@status[..]]
+    :contractor => if @contractor is some(name) { [name[..]] } else { [] }
+    :location => @locations.flat_map(path => category.lineage(path))
+  }
+}
