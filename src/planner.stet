@@ -1,0 +1,32 @@
+// Chooses between the two plans, and runs one.
+import ./by_lists
+import ./facet { Facet }
+import ./one_pass
+import ./search { Filter, Found }
+
+pub type Plan = lists | pass
+
+// Returns the total length of the selected choices' lists.
+pub fn selected_entries(facets: [Facet], filters: [Filter]) -> Int {
+  var entries = 0
+  for own, filter in filters {
+    if filter is :any_of(choices) {
+      entries += choices.sum(choice => facets[own].lists[choice].size)
+    }
+  }
+
+  entries
+}
+
+// Timed on 5,000 and 200,000 defects, an entry of a selected list costs the one plan about what a
+// slot costs the other. So narrow filters go to the lists, and several wide ones to the pass.
+pub fn choose(entries: Int, slot_count: Size) -> Plan {
+  if entries <= slot_count { :lists } else { :pass }
+}
+
+pub fn Plan.run(self, facets: [Facet], filters: [Filter], slot_count: Size) -> Found {
+  match self {
+    :lists => by_lists.run(facets, filters, slot_count)
+    :pass => one_pass.run(facets, filters, slot_count)
+  }
+}
