@@ -2,7 +2,7 @@
 import ./by_lists
 import ./facet { Facet }
 import ./one_pass
-import ./search { Filter, Found }
+import ./search { Filter, Found, fits }
 
 pub type Plan = lists | pass
 
@@ -25,6 +25,8 @@ pub fn choose(entries: Int, slot_count: Size) -> Plan {
 }
 
 pub fn Plan.run(self, facets: [Facet], filters: [Filter], slot_count: Size) -> Found {
+  proved require fits(facets, filters, slot_count)
+
   match self {
     :lists => by_lists.run(facets, filters, slot_count)
     :pass => one_pass.run(facets, filters, slot_count)
