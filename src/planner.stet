@@ -2,7 +2,7 @@
 import ./by_lists
 import ./facet { Facet }
 import ./one_pass
-import ./search { Filter, Found, fits }
+import ./search { Filter, Found, fits, has_right_counts, has_right_slots }
 
 pub type Plan = lists | pass
 
@@ -26,6 +26,8 @@ pub fn choose(entries: Int, slot_count: Size) -> Plan {
 
 pub fn Plan.run(self, facets: [Facet], filters: [Filter], slot_count: Size) -> Found {
   proved require fits(facets, filters, slot_count)
+  claim has_right_slots(result.slots, facets, filters, slot_count)
+  claim has_right_counts(result.counts, facets, filters, slot_count)
 
   match self {
     :lists => by_lists.run(facets, filters, slot_count)
