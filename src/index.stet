@@ -1,0 +1,56 @@
+// The defects together with a facet for each category, which every edit keeps in step with them.
+import ./defect { Category, Defect }
+import ./facet { Facet }
+import ./names { Names }
+import ./register { Edit, Register }
+
+// `names` and `facets` are in the order of `Category.all`.
+pub type Index {
+  pub readonly register: Register,
+  pub readonly names: List<Names>,
+  pub readonly facets: List<Facet>,
+}
+
+pub fn Index.new() -> Index {
+  Index {
+    register: Register.new(),
+    names: List.filled(Category.all.size, Names.new()),
+    facets: List.filled(Category.all.size, Facet.new()),
+  }
+}
+
+pub fn Index.apply(edit self, take change: Edit) {
+  slot = @register.apply(change) else return
+  for own, category in Category.all {
+    var choices = List<Size>()
+    if @register.slots[slot] is some(found) {
+      for name in found.choices(category) { choices.push(@names[own].add(name)) }
+    }
+
+    @facets[own].retag(slot, choices)
+  }
+}
+
+// Makes the edits and builds the lists afresh, with no gaps and no unused names. That takes linear
+// time however many edits there are, whereas `apply` may have to shift a long list for each.
+pub fn Index.rebuilt(take self, take changes: List<Edit>) -> Index {
+  Index { register, .. } = take self
+  var edited = register, fresh = Index.new()
+  for change in take changes { edited.apply(change) }
+  for defect in take edited.into_defects() { fresh.apply(:put(defect)) }
+  fresh
+}
+
+// Returns the id of a defect whose tags aren't the choices that its own fields give, if there's
+// one.
+pub fn Index.misfiled(self) -> Text? {
+  for slot, entry in @register.slots {
+    found = entry else continue
+    for own, category in Category.all {
+      tagged = @facets[own].tags[slot].map(choice => @names[own].list[choice][..])
+      if Set.of(tagged) != Set.of(found.choices(category)) { return copy found.id }
+    }
+  }
+
+  none
+}

@@ -1,0 +1,40 @@
+import ./samples { Step, survivors }
+
+fn Index.listed(self, category: Category, name: Str) -> List<Size> {
+  choice = @names[Int(category)].find(name) else return []
+  @facets[Int(category)].lists[choice]
+}
+
+test "a defect in two rooms is listed once for their floor, until it leaves both" {
+  var index = Index.new()
+  index.apply(:put(samples.at("D1", ["A/L1/Bath", "A/L1/Hall"])))
+  expect index.listed(:location, "A/L1") == [0]
+
+  index.apply(:put(samples.at("D1", ["A/L1/Hall"])))
+  expect index.listed(:location, "A/L1") == [0] and index.listed(:location, "A/L1/Bath") == []
+
+  index.apply(:remove("D1"))
+  expect index.listed(:location, "A/L1") == [] and index.register.get("D1") is none
+}
+
+test "edits one at a time and a rebuild both leave the right defects, rightly filed" (
+  steps: List<Step>,
+) {
+  var stepped = Index.new()
+  for step in steps { stepped.apply(step.change()) }
+  rebuilt = Index.new().rebuilt(steps.map(step => step.change()))
+  expected = survivors(steps).map(sample => sample.defect())
+  for index in [stepped, rebuilt] {
+    expect index.register.into_defects() == expected and index.register.size() == expected.size
+    expect index.misfiled() is none
+  }
+
+  expect rebuilt.register.slots.size == expected.size
+}
+
+test "a defect that's on the wrong list is noticed" {
+  var index = Index.new()
+  index.apply(:put(samples.at("D1", ["A/L1"])))
+  index.facets[Int(Category.location)].retag(0, [0])
+  expect index.misfiled() == "D1"
+}

@@ -1,0 +1,45 @@
+// The defects themselves. Each has a slot, in the order that they were added. It keeps that slot
+// when it's edited, and leaves a gap when it's removed.
+import ./defect { Defect }
+
+// `put` adds a defect, or replaces the one that has its id.
+pub type Edit = put(Defect) | remove(Text)
+
+pub type Register { pub readonly slots: List<Defect?> = [], slot_by_id: Map<Text, Size> = Map() }
+
+pub fn Register.new() -> Register { Register {} }
+
+pub fn Register.size(self) -> Size { @slot_by_id.size }
+
+pub fn Register.get(self, id: Str) -> read Defect? {
+  if @slots[try @slot_by_id.get(id)] is some(found) {
+    found
+  } else {
+    panic("an id's slot is filled")
+  }
+}
+
+// Returns the slot that changed, or none if there was nothing to remove.
+pub fn Register.apply(edit self, take change: Edit) -> ignorable Size? {
+  match take change {
+    :put(defect) => {
+      slot = @slot_by_id.get_or_insert(defect.id, @slots.size)
+      if slot == @slots.size { @slots.push(defect) } else { @slots[slot] = defect }
+      slot
+    }
+    :remove(id) => {
+      slot = try @slot_by_id.swap_remove(id)
+      @slots[slot] = none
+      slot
+    }
+  }
+}
+
+pub fn Register.into_defects(take self) -> List<Defect> {
+  var defects = List<Defect>()
+  for slot in take @slots {
+    if take slot is some(defect) { defects.push(defect) }
+  }
+
+  defects
+}
