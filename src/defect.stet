@@ -77,6 +77,11 @@ pub fn Category.lineage(self, value: Str) -> List<Str> {
   choices
 }
 
+// Returns a value without the places that hold it.
+pub fn Category.own_name(self, value: Str) -> Str {
+  if self is :location and value.find_last('/') is some(at) { value[at + 1..] } else { value }
+}
+
 pub fn Defect.of(draft: Draft) -> Defect {
   id = clean_id(draft.id)
   if draft.locations.is_empty() { fail BadName { field: Category.location.name, flaw: :blank } }
