@@ -10,6 +10,8 @@ pub type Index {
   pub readonly names: List<Names>,
   pub readonly facets: List<Facet>,
 }
+  claim @facets.size == Category.all.size
+  claim every facet in @facets { facet.tags.size == @register.slots.size }
 
 pub fn Index.new() -> Index {
   Index {

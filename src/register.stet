@@ -6,6 +6,7 @@ import ./defect { Defect }
 pub type Edit = put(Defect) | remove(Text)
 
 pub type Register { pub readonly slots: List<Defect?> = [], slot_by_id: Map<Text, Size> = Map() }
+  claim every _, slot in @slot_by_id { slot < @slots.size }
 
 pub fn Register.new() -> Register { Register {} }
 
@@ -21,6 +22,9 @@ pub fn Register.get(self, id: Str) -> read Defect? {
 
 // Returns the slot that changed, or none if there was nothing to remove.
 pub fn Register.apply(edit self, take change: Edit) -> ignorable Size? {
+  claim @slots.size
+    == if result is some(slot) { max(old @slots.size, slot + 1) } else { old @slots.size }
+
   match take change {
     :put(defect) => {
       slot = @slot_by_id.get_or_insert(defect.id, @slots.size)

@@ -8,19 +8,9 @@ pub type Filter = everything | any_of(List<Size>)
 // The slots that pass every filter, in order, and for each facet a count for each of its choices.
 pub data Found { slots: List<Size>, counts: List<List<Int>> }
 
-// Each facet has a filter and the same slots, and the filters name only choices that exist.
+// Each facet has a filter, and they all have the same slots.
 pub spec fn fits(facets: [Facet], filters: [Filter], slot_count: Int) -> Bool {
-  filters.size == facets.size and every at in 0..facets.size {
-    facets[at].tags.size == slot_count and fits_facet(facets[at], filters[at])
-  }
-}
-
-pub spec fn fits_facet(facet: Facet, filter: Filter) -> Bool {
-  if filter is :any_of(choices) {
-    every choice in choices { choice < facet.lists.size }
-  } else {
-    true
-  }
+  filters.size == facets.size and every facet in facets { facet.tags.size == slot_count }
 }
 
 pub spec fn passes(facet: Facet, filter: Filter, slot: Int) -> Bool {

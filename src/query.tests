@@ -1,0 +1,112 @@
+import ./samples { Contractor, Place, Sample, Status, Step, Trade, survivors }
+
+// The model follows the spec's words, with a search of its own for each count.
+data Selection { values: [List<Text>; 4] }
+
+fn shows(sample: Sample, category: Category, value: Str) -> Bool {
+  match category {
+    :trade => sample.trade.name == value
+    :status => sample.status.name == value
+    :contractor => sample.contractor?.name == value
+    :location => sample.paths().any(path => "{path}/".starts_with("{value}/"))
+  }
+}
+
+fn Selection.results(self, all: [Sample]) -> List<Sample> {
+  all.filter(sample => Category.all.all(category => {
+    values = @values[Int(category)]
+    values.is_empty() or values.any(value => shows(sample, category, value))
+  }))
+}
+
+fn every_value(category: Category) -> List<Text> {
+  match category {
+    :trade => ["paint", "tiling", "wiring"]
+    :status => ["closed", "open"]
+    :contractor => ["lim", "tan"]
+    :location => ["A", "A/L1", "A/L1/Bath", "A/L1/Hall", "A/L10", "A/L10/Bath", "B", "B/L1"]
+  }
+}
+
+fn Selection.counts(self, all: [Sample], category: Category) -> Counts {
+  selected = @values[Int(category)]
+  var listed = List<Choice>()
+  for value in every_value(category) {
+    var alone = copy self
+    alone.values[Int(category)] = [value]
+    count = alone.results(all).size
+    if count > 0 or selected.any(path => "{path}/".starts_with("{value}/")) {
+      listed.push(Choice { value, count, is_selected: selected.has(value) })
+    }
+  }
+
+  Counts { category, choices: listed }
+}
+
+type Short = Int where 1 <= it <= 3
+
+test "an answer is the model's, after any edits and under any plan" (
+  steps: List<Step>,
+  trades: [Trade?; 2],
+  status: Status?,
+  contractor: Contractor?,
+  places: [Place?; 2],
+  plan: Plan?,
+  page_size: Short,
+) {
+  var index = Index.new()
+  for step in steps { index.apply(step.change()) }
+  query = Query {
+    trade: trades.filter_map(trade => trade.map(known => Text(known.name))),
+    status: if status is some(known) { [known.name] } else { [] },
+    contractor: if contractor is some(known) { [known.name] } else { [] },
+    location: places.filter_map(place => place.map(known => Text(known.path))),
+    page_size,
+    plan,
+  }
+
+  model = Selection { values: [query.trade, query.status, query.contractor, query.location] }
+  all = survivors(steps)
+  expected = model.results(all).map(sample => sample.defect())
+  first = query.answer(index)
+  expect first.total == expected.size
+  expect first.counts == Category.all.map(category => model.counts(all, category))
+
+  var paged = List<Defect>()
+  for page in 1..=first.pages {
+    defects = Query { ..query, page }.answer(index).defects
+    expect 1 <= defects.size <= page_size
+    paged.extend(defects)
+  }
+
+  expect paged == expected
+}
+
+fn flat() -> Index {
+  Index.new()
+    .rebuilt([:put(samples.at("D1", ["A/L1/Bath", "A/L1/Hall"])), :put(samples.at("D2", ["A/L2"]))])
+}
+
+test "a defect in two rooms counts once for their floor" {
+  answer = Query { location: ["A/L1/Bath", " A / L1 "], plan: each(Plan.all) }.answer(flat())
+  expect answer.total == 1
+  expect answer.counts[Int(Category.location)].choices
+      .map(choice => "{choice.value}={choice.count}")
+      .join(" ")
+    == "A=2 A/L1=1 A/L1/Bath=1 A/L1/Hall=1 A/L2=1"
+}
+
+test "a value that no defect has shows nothing, and stays visible at zero" {
+  answer = Query { trade: ["glazing"], plan: each(Plan.all) }.answer(flat())
+  expect answer.total == 0 and answer.pages == 0
+  expect answer.counts[Int(Category.trade)].choices == [
+    Choice { value: "glazing", count: 0, is_selected: true },
+    Choice { value: "paint", count: 2, is_selected: false },
+  ]
+}
+
+test "the largest page and page size don't overflow" {
+  most = Int.max_value()
+  expect Query { page: most, page_size: most }.answer(flat()).defects.is_empty()
+  expect Query { page_size: most }.answer(flat()).defects.size == 2
+}
