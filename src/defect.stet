@@ -1,4 +1,5 @@
 // A building defect, and the filter choices that it counts under.
+import bytes { Bytes }
 import unicode
 
 pub type Category = trade | status | contractor | location
@@ -23,6 +24,8 @@ pub type Defect {
   pub readonly contractor: Text?,
   pub readonly locations: List<Text>,
 }
+
+pub Defect is Bytes
 
 pub table Flaw      | message: Str {
   blank             | "can't be blank"

@@ -1,4 +1,5 @@
 // The defects together with a facet for each category, which every edit keeps in step with them.
+import bytes { Bytes }
 import ./defect { Category, Defect }
 import ./facet { Facet }
 import ./names { Names }
@@ -55,4 +56,41 @@ pub fn Index.misfiled(self) -> Text? {
   }
 
   none
+}
+
+// An index as it's saved. A defect's slot is its position, and a choice's number is its name's.
+pub data Snapshot { defects: List<Defect>, facets: List<SavedFacet> }
+pub data SavedFacet { names: List<Text>, lists: List<List<Size>> }
+
+pub Snapshot is Bytes { is_saved = true }
+
+pub fn Index.into_snapshot(take self) -> Snapshot {
+  require @register.size() == @register.slots.size  // Gaps would shift the slots, so rebuild first.
+
+  facets = List.filled_by(@facets.size, own => SavedFacet {
+    names: @names[own].list,
+    lists: @facets[own].lists,
+  })
+
+  Index { register, .. } = take self
+  Snapshot { defects: register.into_defects(), facets }
+}
+
+// Returns none if the snapshot's parts don't fit together.
+pub fn Index.restore(take snapshot: Snapshot) -> Index? {
+  Snapshot { defects, facets: saved_facets } = take snapshot
+  slot_count = defects.size
+  var register = Register.new(), all_names = List<Names>(), facets = List<Facet>()
+  for defect in take defects { register.apply(:put(defect)) }
+  if register.slots.size != slot_count { return none }
+
+  for saved in take saved_facets {
+    var numbered = Names.new()
+    for name in saved.names { numbered.add(name) }
+    if not numbered.list.size == saved.names.size == saved.lists.size { return none }
+    all_names.push(numbered)
+    facets.push(try Facet.of_lists(take saved.lists, slot_count))
+  }
+
+  if facets.size == Category.all.size { Index { register, names: all_names, facets } } else { none }
 }

@@ -38,3 +38,23 @@ test "a defect that's on the wrong list is noticed" {
   index.facets[Int(Category.location)].retag(0, [0])
   expect index.misfiled() == "D1"
 }
+
+test "a snapshot restores the same index" (steps: List<Step>) {
+  index = Index.new().rebuilt(steps.map(step => step.change()))
+  saved =
+    bytes.try_decode<Snapshot>(bytes.encode(index.into_snapshot())) else panic("it reads back")
+  expect Index.restore(saved) == index
+}
+
+test "a snapshot whose parts don't fit together is refused" {
+  var saved = Index.new().rebuilt([:put(samples.at("D1", ["A/L1"]))]).into_snapshot()
+  match each(0..5) {
+    0 => saved.defects.push(saved.defects[0])
+    1 => saved.defects.clear()
+    2 => saved.facets.truncate(3)
+    3 => saved.facets[0].names.clear()
+    else => saved.facets[3].names[1] = "A"
+  }
+
+  expect Index.restore(saved) is none
+}
