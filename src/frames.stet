@@ -16,6 +16,9 @@ pub data Damaged { offset: Size }
 
 fn Place.plus(self, size: Size) -> Place { Place { ..self, offset: @offset + size } }
 
+// Returns where the next frame goes, after one with this payload.
+pub fn Place.after(self, payload: [u8]) -> Place { @plus(header_size + payload.size) }
+
 fn Place.checksum(self, fields: [u8]) -> u32 {
   crc.crc32c(crc.crc32c(crc.crc32c(0, @salt.le_bytes()), u64(@offset).le_bytes()), fields)
 }

@@ -1,9 +1,12 @@
 // The defects themselves. Each has a slot, in the order that they were added. It keeps that slot
 // when it's edited, and leaves a gap when it's removed.
+import bytes { Bytes }
 import ./defect { Defect }
 
 // `put` adds a defect, or replaces the one that has its id.
 pub type Edit = put(Defect) | remove(Text)
+
+pub Edit is Bytes { is_saved = true }
 
 pub type Register { pub readonly slots: List<Defect?> = [], slot_by_id: Map<Text, Size> = Map() }
   claim every _, slot in @slot_by_id { slot < @slots.size }

@@ -1,0 +1,147 @@
+// Keeps an index in a folder, in one file:
+//
+//     magic | salt | snapshot | a frame for each change since | seal
+//
+// A change is appended and synced before it's confirmed. A new snapshot replaces the whole file at
+// once, with a new salt, so a log never meets the wrong snapshot.
+//
+// The seal is an empty frame that's added after each sync, and the next change takes its place. It
+// shows that all before it is on the disk, so damage to the last change isn't taken for a torn end.
+import bytes
+import io
+import ./frames { Place }
+import ./index { Index, Snapshot }
+import ./register { Edit, Register }
+
+const magic = "facets1\n"
+const snapshot_offset = magic.size + 8
+
+// Every run replays the log, so a change that would take it past this makes a snapshot instead.
+const max_logged_edits = 1000
+
+pub type Problem = no_store | already_a_store | damaged(offset: Size)
+
+pub Problem is Shown {
+  fn text(self) -> Text {
+    match self {
+      :no_store => "there's no store in that folder (init makes one)"
+      :already_a_store => "there's already a store in that folder"
+      :damaged(offset) =>
+        "the store is damaged at or after byte {offset}, so restore it from a backup"
+    }
+  }
+}
+
+// `end` is where the next change goes.
+pub type Store {
+  pub readonly index: Index,
+  end: Place,
+  logged_edits: Int = 0,
+  is_sealed: Bool = false,
+}
+
+fn file_in(folder: Path) -> Path { "{folder}/defects.db" }
+
+pub fn create(folder: Path) {
+  io.make_folders(folder)
+  _lock = io.lock("{folder}/")
+  if io.exists(file_in(folder)) { fail Problem.already_a_store }
+  save(folder, Index.new())
+}
+
+pub fn open(folder: Path) -> Store {
+  _lock = lock(folder, shared: true)
+  load(folder)
+}
+
+// Makes the edits that `decide` returns, all or none. No other run changes the store in between.
+pub fn change<E>(folder: Path, decide: fn(Register) -> List<Edit> fails E) {
+  _lock = lock(folder, shared: false)
+  var store = load(folder)
+  if not store.is_sealed {
+    // A run was cut short, and what it wrote may read back without being on the disk.
+    save(folder, (take store.index).rebuilt([]))
+    store = load(folder)
+  }
+
+  edits = decide(store.index.register)
+  if store.logged_edits + edits.size > max_logged_edits {
+    save(folder, (take store.index).rebuilt(edits))
+  } else {
+    append(folder, store.end, bytes.encode(edits))
+  }
+}
+
+// Folds the log into a new snapshot, which leaves out whatever was removed or replaced.
+pub fn compact(folder: Path) {
+  _lock = lock(folder, shared: false)
+  Store { index, .. } = load(folder)
+  save(folder, index.rebuilt([]))
+}
+
+fn lock(folder: Path, shared: Bool) -> io.Lock {
+  io.lock("{folder}/", shared: shared) catch io.Error { reason: :missing, .. } {
+    fail Problem.no_store
+  }
+}
+
+fn load(folder: Path) -> Store {
+  contents = io.read(file_in(folder)) catch io.Error { reason: :missing, .. } {
+    fail Problem.no_store
+  }
+
+  salt = contents.strip_prefix(magic)?.le64(0) else fail Problem.damaged(0)
+  start = Place { salt, offset: snapshot_offset }
+  payload = frames.first(start, contents[snapshot_offset..]) else fail Problem.damaged(magic.size)
+  snapshot = bytes.try_decode<Snapshot>(payload) else fail Problem.damaged(snapshot_offset)
+  index = Index.restore(snapshot) else fail Problem.damaged(snapshot_offset)
+
+  var store = Store { index, end: start.after(payload) }
+  store.replay(contents[store.end.offset..])
+  store
+}
+
+// Applies the changes in `log`, which is the file from `end` on.
+fn Store.replay(edit self, log: [u8]) {
+  found = frames.read(@end, log) catch e { fail Problem.damaged(e.offset) }
+  for payload in found.payloads {
+    @is_sealed = payload.is_empty()
+    if @is_sealed { return }
+    edits = bytes.try_decode<List<Edit>>(payload) else fail Problem.damaged(@end.offset)
+    @logged_edits += edits.size
+    for change in take edits { @index.apply(change) }
+    @end = @end.after(payload)
+  }
+}
+
+fn save(folder: Path, take index: Index) {
+  salt = Random.bytes(8).le64(0) else panic("eight bytes make a salt")
+  start = Place { salt, offset: snapshot_offset }
+  payload = bytes.encode(index.into_snapshot())
+  io.save_with(file_in(folder), add => {
+    add(concat([magic, salt.le_bytes(), frames.header(start, payload)]))
+    add(payload)
+  })
+
+  seal(folder, start.after(payload))
+}
+
+fn append(folder: Path, end: Place, payload: [u8]) {
+  // A change is sealed, and so confirmed, only once it has been synced.
+  claim if succeeds { io.Appender.sync returned _ }
+  claim before seal(_, _) { io.Appender.sync returned _ }
+
+  var log = io.open_appender(file_in(folder))
+  log.cut_to(end.offset)
+  log.add(frames.frame(end, payload))
+  log.sync()
+  _ = take log
+  seal(folder, end.after(payload))
+}
+
+// The change is safe by now, so a failure here isn't its failure. The next writer finds no seal,
+// and makes a new snapshot.
+fn seal(folder: Path, end: Place) {
+  io.open_to_write(file_in(folder), durable: false)
+    .write_at(end.offset, frames.frame(end, [])) catch _ {}
+}

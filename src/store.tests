@@ -1,0 +1,73 @@
+import system { FakeDisk }
+import ./samples { Step, survivors }
+
+with Fs, Disk, FileInfo, FileControl = FakeDisk.new()
+
+const file = "site/defects.db"
+
+fn put(id: Str) { change("site", _ => [:put(samples.at(id, ["A/L1"]))]) }
+
+fn ids() -> List<Text> {
+  open("site").index.register.into_defects().map(defect => defect.id)
+}
+
+// A none stands for a compaction.
+test "what's opened is what was saved" (changes: List<Step?>) {
+  create("site")
+  for entry in changes {
+    if entry is some(step) { change("site", _ => [step.change()]) } else { compact("site") }
+  }
+
+  index = open("site").index
+  expect index.misfiled() is none
+  expect index.register.into_defects()
+    == survivors(changes.filter_map(entry => entry)).map(sample => sample.defect())
+}
+
+test "the log is folded into a snapshot when it would pass its limit" {
+  create("site")
+  change("site", _ => List.filled_by(max_logged_edits, n => Edit.put(samples.at("D{n}", ["A"]))))
+  expect open("site").logged_edits == max_logged_edits
+
+  put("last")
+  expect open("site").logged_edits == 0 and ids().size == max_logged_edits + 1
+}
+
+test "a change that's torn at any byte is dropped, and the next one is kept" {
+  create("site")
+  put("D1")
+  start = open("site").end.offset
+  put("D2")
+  whole = copy Fs.files[file]
+  for size in start..open("site").end.offset {
+    Fs.files[file] = whole[..size]
+    expect ids() == ["D1"]
+    put("D3")
+    expect ids() == ["D1", "D3"]
+  }
+}
+
+test "damage to any byte before the seal is reported, and isn't written over" {
+  create("site")
+  put("D1")
+  compact("site")
+  put("D2")
+  put("D3")
+  whole = copy Fs.files[file]
+  for at in 0..whole.size - frames.header_size {
+    var broken = copy whole
+    broken[at] ^= 4
+    Fs.files[file] = broken
+    expect open("site") fails Problem.damaged(_)
+    expect put("D4") fails Problem.damaged(_)
+    expect compact("site") fails Problem.damaged(_)
+    expect Fs.files[file] == broken
+  }
+}
+
+test "a store is made once, and only on request" {
+  expect open("site") fails Problem.no_store
+  expect put("D1") fails Problem.no_store
+  create("site")
+  expect create("site") fails Problem.already_a_store
+}
