@@ -1,4 +1,5 @@
 // Answers a query in names: a page of defects, and the choices in each category with their counts.
+import cli
 import ./choices { Choice }
 import ./defect { Category, Defect }
 import ./index { Index }
@@ -18,6 +19,8 @@ pub data Query {
   depth: Positive? = none,      // count locations only this many levels down
   plan: Plan? = none,           // force the way that it's worked out
 }
+
+pub Query is cli.Cli { plan as "--plan" }
 
 pub data Counts { category: Category, choices: List<Choice> }
 
