@@ -5,7 +5,7 @@
 import cli
 import io
 import system
-import ./changes { Addition }
+import ./changes { Addition, Amendment }
 import ./query { Query }
 import ./report
 import ./store
@@ -14,17 +14,42 @@ import ./store
 data Options { folder: cli.File, command: Command }
 
 type Command =
-  | init                     // make an empty store
-  | add(id: Text, Addition)  // add a defect
-  | query(Query)             // show a page of defects and all the counts
+  | init                        // make an empty store
+  | add(id: Text, Addition)     // add a defect
+  | amend(id: Text, Amendment)  // change some of a defect's fields
+  | remove(ids: Ids)            // remove defects, all or none
+  | show(id: Text)              // show one defect
+  | compact                     // rewrite the store without what was removed or replaced
+  | check                       // check that the stored lists agree with the defects
+  | query(Query)                // show a page of defects and all the counts
+
+type Ids = List<Text> where it.size > 0
 
 Options is cli.Cli { folder as "FOLDER", command as "COMMAND" }
+
+fn show(folder: Path, id: Str) {
+  opened = store.open(folder)
+  io.write_stdout(report.defects_text([changes.find(opened.index.register, id)]))
+}
+
+fn check_store(folder: Path) {
+  opened = store.open(folder)
+  if opened.index.misfiled() is some(id) { fail store.Problem.misfiled(id) }
+  io.write_stdout(
+    "the lists agree with {opened.index.register.size().with_noun("defect", "defects")}\n"
+  )
+}
 
 fn run(options: Options) {
   folder = options.folder.path()
   match options.command {
     :init => store.create(folder)
     :add(id, fields) => store.change(folder, register => [changes.add(register, id, fields)])
+    :amend(id, fields) => store.change(folder, register => [changes.amend(register, id, fields)])
+    :remove(ids) => store.change(folder, register => ids.map(id => changes.remove(register, id)))
+    :show(id) => show(folder, id)
+    :compact => store.compact(folder)
+    :check => check_store(folder)
     :query(request) => io.write_stdout(report.answer_text(request.answer(store.open(folder).index)))
   }
 }
@@ -33,7 +58,7 @@ fn main() -> u8 {
   options = cli.read<Options>("facets") catch e { return cli.report(e) }
   run(options) catch e {
     exit_code: u8 = match e {
-      store.Problem(:damaged(_)) => 3
+      store.Problem(:damaged(_) | :misfiled(_)) => 3
       io.Error(_) | store.Problem(:no_store) => 2
       else => 1
     }

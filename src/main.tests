@@ -74,10 +74,41 @@ test "each refusal has its message and exit code, and changes nothing" with scen
   })
 }
 
+test "an amendment changes only the fields that it gives" with scenarios {
+  with_site(() => {
+    _ = output("amend D1 --status Closed")
+    expect output("show D1")
+      .ends_with("D1  Tiling  Closed  Lim         A/L2/Bath; A/L2/Hall  Hollow tiles\n")
+    _ = output("amend D1 --trade Paint --contractor '' --location B/L1 --description Peeling")
+    expect output("show D1").ends_with("D1  Paint  Closed  -           B/L1       Peeling\n")
+    expect output("query --status Closed").contains("location\n  [ ] B (2)\n    [ ] L1 (1)\n")
+    expect run_command("site amend D9 --status Open") == refusal(1, "there's no defect D9")
+  })
+}
+
+test "defects are removed all or none, and compacting erases them" with scenarios {
+  with_site(() => {
+    expect run_command("site remove D1 D9") == refusal(1, "there's no defect D9")
+    expect output("check") == "the lists agree with 3 defects\n"
+    _ = output("remove D1 D2 D1")
+    expect output("check") == "the lists agree with 1 defect\n"
+
+    before = output("query")
+    _ = output("compact")
+    expect output("query") == before
+    expect scenarios.read_file_bytes("site/defects.db") is some(saved)
+      and not saved.contains("Hollow")
+  })
+}
+
 table Action  | arguments: Str {
   query       | "site query"
   add         | "site add D4 --trade Paint --status Open --location A/L2/Bath"
   add_same_id | "site add D4 --trade Doors --status Open --location C"
+  close       | "site amend D1 --status Closed"
+  move        | "site amend D1 --location B/L1"
+  remove      | "site remove D1 D3"
+  compact     | "site compact"
 }
 
 test "two commands at once act as if one ran after the other" (first: Action, second: Action)

@@ -19,7 +19,7 @@ const snapshot_offset = magic.size + 8
 // Every run replays the log, so a change that would take it past this makes a snapshot instead.
 const max_logged_edits = 1000
 
-pub type Problem = no_store | already_a_store | damaged(offset: Size)
+pub type Problem = no_store | already_a_store | damaged(offset: Size) | misfiled(id: Text)
 
 pub Problem is Shown {
   fn text(self) -> Text {
@@ -28,6 +28,7 @@ pub Problem is Shown {
       :already_a_store => "there's already a store in that folder"
       :damaged(offset) =>
         "the store is damaged at or after byte {offset}, so restore it from a backup"
+      :misfiled(id) => "the lists disagree with defect {id} (compact rebuilds them)"
     }
   }
 }
