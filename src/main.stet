@@ -7,25 +7,39 @@ import io
 import system
 import ./changes { Addition, Amendment }
 import ./query { Query }
+import ./register { Edit }
 import ./report
+import ./sheet
 import ./store
 
 // Keeps building defects in FOLDER, and finds them with a count beside every filter choice.
 data Options { folder: cli.File, command: Command }
 
 type Command =
-  | init                        // make an empty store
-  | add(id: Text, Addition)     // add a defect
-  | amend(id: Text, Amendment)  // change some of a defect's fields
-  | remove(ids: Ids)            // remove defects, all or none
-  | show(id: Text)              // show one defect
-  | compact                     // rewrite the store without what was removed or replaced
-  | check                       // check that the stored lists agree with the defects
-  | query(Query)                // show a page of defects and all the counts
+  | init                          // make an empty store
+  | import(file: cli.FileOrDash)  // add or replace the defects in a CSV file, all or none
+  | add(id: Text, Addition)       // add a defect
+  | amend(id: Text, Amendment)    // change some of a defect's fields
+  | remove(ids: Ids)              // remove defects, all or none
+  | show(id: Text)                // show one defect
+  | compact                       // rewrite the store without what was removed or replaced
+  | check                         // check that the stored lists agree with the defects
+  | query(Query)                  // show a page of defects and all the counts
 
 type Ids = List<Text> where it.size > 0
 
 Options is cli.Cli { folder as "FOLDER", command as "COMMAND" }
+
+fn import_sheet(folder: Path, contents: [u8]) {
+  defects = sheet.read(contents)
+  var replaced = 0
+  store.change(folder, register => {
+    replaced = defects.count(defect => register.get(defect.id) is not none)
+    defects.map(defect => Edit.put(defect))
+  })
+
+  Console.print("{defects.size - replaced} added, {replaced} replaced")
+}
 
 fn show(folder: Path, id: Str) {
   opened = store.open(folder)
@@ -44,6 +58,7 @@ fn run(options: Options) {
   folder = options.folder.path()
   match options.command {
     :init => store.create(folder)
+    :import(file) => import_sheet(folder, io.reader_or_stdin(file.path()).read_all())
     :add(id, fields) => store.change(folder, register => [changes.add(register, id, fields)])
     :amend(id, fields) => store.change(folder, register => [changes.amend(register, id, fields)])
     :remove(ids) => store.change(folder, register => ids.map(id => changes.remove(register, id)))

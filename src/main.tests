@@ -12,9 +12,15 @@ fn refusal(exit_code: u8, message: Str) -> CommandResult {
   CommandResult { exit_code, stderr: "facets: {message}\n" }
 }
 
+const walk_csv = """
+  id,description,trade,status,contractor,locations
+  D4,Loose socket,Electrical,Open,Tan,A/L2/Hall
+  D1,Hollow tiles,Tiling,Closed,Lim,A/L2/Bath
+  """
+
 // Runs a test's commands on a store that has three defects.
 fn with_site(scene: fn()) {
-  scenarios.run(main, autostart: false, () => {
+  scenarios.run(main, autostart: false, files: [("walk.csv", walk_csv)], () => {
     _ = output("init")
     _ = output(
       "add D1 --trade Tiling --status Open --contractor Lim --location A/L2/Bath --location A/L2/Hall --description 'Hollow tiles'"
@@ -101,6 +107,21 @@ test "defects are removed all or none, and compacting erases them" with scenario
   })
 }
 
+test "an import adds and replaces defects, or does nothing if a row is wrong" with scenarios {
+  with_site(() => {
+    before = output("query")
+    expect run_command("site import -", input: walk_csv + "\nD5,,Paint,Open,,A//Hall") == refusal(
+      1,
+      "nothing was imported: line 4: the location can't have a blank part between slashes",
+    )
+    expect run_command("site import lost.csv") == refusal(2, `"lost.csv": no such file or folder`)
+    expect output("query") == before
+
+    expect output("import walk.csv") == "1 added, 1 replaced\n"
+    expect output("query --location A/L2").contains("[ ] Closed (1)\n  [ ] Open (1)\n")
+  })
+}
+
 table Action  | arguments: Str {
   query       | "site query"
   add         | "site add D4 --trade Paint --status Open --location A/L2/Bath"
@@ -109,6 +130,7 @@ table Action  | arguments: Str {
   move        | "site amend D1 --location B/L1"
   remove      | "site remove D1 D3"
   compact     | "site compact"
+  load        | "site import walk.csv"
 }
 
 test "two commands at once act as if one ran after the other" (first: Action, second: Action)

@@ -1,0 +1,33 @@
+const heading = "id,description,trade,status,contractor,locations\n"
+
+fn complaint(text: [u8]) -> Text {
+  _ = read(text) catch e { return e.message }
+  "accepted"
+}
+
+test "a spreadsheet's export is read, whatever its columns' order and case" {
+  text = "\u{feff}Locations, ID ,Photo,Trade,Status,Contractor,Description\r\n"
+    + "A/L1; B ;,D1,x.jpg,M&E/ACMV,Open,,\"Leaks,\nbadly\"\r\n,,,,,,\r\n"
+  [found] = read(text) else panic("there's one defect")
+  expect found.id == "D1" and found.trade == "M&E/ACMV" and found.contractor is none
+  expect found.locations == ["A/L1", "B"] and found.description == "Leaks,\nbadly"
+}
+
+test "a mistake is reported with its line" {
+  expect complaint(heading + "D1,,T,S,,A\nD2,,T,,,A") == "line 3: the status can't be blank"
+  expect complaint(heading + "D1,,T,S,,;") == "line 2: the location can't be blank"
+  expect complaint(heading + "D1,,T,S,,A\n D1,,T,S,,B") == "line 3: D1 is also on line 2"
+  expect complaint(heading + "D1,,T")
+    == "a row has a different number of cells than the header, on line 2"
+  expect complaint("id,description,trade,status,locations\n")
+    == "there's no column named contractor"
+  expect complaint("") == "there's no column named id"
+  expect complaint([255]) == "the file isn't UTF-8"
+}
+
+test "a damaged file is read or refused, without a panic" (position: u16, new_byte: u8?) {
+  var input = copy (heading + "D1,\"a,b\",T,S,C,A/L1;楼/L2\n").bytes
+  at = Int(position) % input.size
+  if new_byte is some(byte) { input[at] = byte } else { input.truncate(at) }
+  _ = complaint(input)
+}
