@@ -18,7 +18,7 @@ pub data Addition {
   trade: Text,
   status: Text,
   contractor: Text = "",
-  location: List<Text>,  // a place such as "Blk 1/L2/Kitchen"; repeat it for more
+  location: List<Text>,  // a place such as "Blk 1/L2/Kitchen"
   description: Text = "",
 }
 
@@ -35,7 +35,7 @@ pub data Amendment {
   trade: Text?,
   status: Text?,
   contractor: Text?,     // '' leaves it with none
-  location: List<Text>,  // replaces all of its locations; repeat it for more
+  location: List<Text>,  // replaces all of its locations
   description: Text?,
 }
 

@@ -1,5 +1,6 @@
 // A building defect, and the filter choices that it counts under.
 import bytes { Bytes }
+import json { Json }
 import unicode
 
 pub type Category = trade | status | contractor | location
@@ -26,6 +27,7 @@ pub type Defect {
 }
 
 pub Defect is Bytes
+pub Defect is Json { writes_null = true }
 
 pub table Flaw      | message: Str {
   blank             | "can't be blank"

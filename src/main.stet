@@ -4,16 +4,22 @@
 // and 3 if the store is damaged.
 import cli
 import io
+import json
 import system
 import ./changes { Addition, Amendment }
 import ./query { Query }
 import ./register { Edit }
 import ./report
+import ./session
 import ./sheet
 import ./store
 
 // Keeps building defects in FOLDER, and finds them with a count beside every filter choice.
-data Options { folder: cli.File, command: Command }
+data Options {
+  folder: cli.File,
+  json: Bool,  // have query and show print JSON
+  command: Command,
+}
 
 type Command =
   | init                          // make an empty store
@@ -25,6 +31,7 @@ type Command =
   | compact                       // rewrite the store without what was removed or replaced
   | check                         // check that the stored lists agree with the defects
   | query(Query)                  // show a page of defects and all the counts
+  | session                       // answer a JSON query on each line of standard input
 
 type Ids = List<Text> where it.size > 0
 
@@ -41,9 +48,15 @@ fn import_sheet(folder: Path, contents: [u8]) {
   Console.print("{defects.size - replaced} added, {replaced} replaced")
 }
 
-fn show(folder: Path, id: Str) {
+fn run_query(folder: Path, request: Query, as_json: Bool) {
+  answer = request.answer(store.open(folder).index)
+  io.write_stdout(if as_json { "{json.encode(answer)}\n" } else { report.answer_text(answer) })
+}
+
+fn show(folder: Path, id: Str, as_json: Bool) {
   opened = store.open(folder)
-  io.write_stdout(report.defects_text([changes.find(opened.index.register, id)]))
+  found = changes.find(opened.index.register, id)
+  io.write_stdout(if as_json { "{json.encode(found)}\n" } else { report.defects_text([found]) })
 }
 
 fn check_store(folder: Path) {
@@ -62,10 +75,11 @@ fn run(options: Options) {
     :add(id, fields) => store.change(folder, register => [changes.add(register, id, fields)])
     :amend(id, fields) => store.change(folder, register => [changes.amend(register, id, fields)])
     :remove(ids) => store.change(folder, register => ids.map(id => changes.remove(register, id)))
-    :show(id) => show(folder, id)
+    :show(id) => show(folder, id, options.json)
     :compact => store.compact(folder)
     :check => check_store(folder)
-    :query(request) => io.write_stdout(report.answer_text(request.answer(store.open(folder).index)))
+    :query(request) => run_query(folder, request, options.json)
+    :session => session.run(folder)
   }
 }
 

@@ -1,5 +1,7 @@
 // These tests run the real main on a simulated machine.
-import server/scenarios { CommandResult, check_all_or_nothing, check_concurrent, run_command }
+import server/scenarios {
+  CommandResult, check_all_or_nothing, check_concurrent, run_command, start_command, becomes_true,
+}
 
 // Runs a command on the store, and returns its output. It has to succeed.
 fn output(arguments: Str) -> Text {
@@ -119,6 +121,57 @@ test "an import adds and replaces defects, or does nothing if a row is wrong" wi
 
     expect output("import walk.csv") == "1 added, 1 replaced\n"
     expect output("query --location A/L2").contains("[ ] Closed (1)\n  [ ] Open (1)\n")
+  })
+}
+
+test "JSON has the page, the counts and the plan" with scenarios {
+  with_site(() => {
+    paint = `{"id":"D2","description":"","trade":"Paint","status":"Open","contractor":null,`
+      + `"locations":["A/L10"]}`
+    expect output("show D2 --json") == paint + "\n"
+    expect output("query --json --trade Paint --depth 1 --plan pass")
+      == [
+        `{"total":1,"page":1,"pages":1,"defects":[`,
+        paint,
+        `],"counts":[`,
+        `{"category":"trade","choices":[{"value":"Paint","count":1,"is_selected":true},`,
+        `{"value":"Tiling","count":2,"is_selected":false}]},`,
+        `{"category":"status","choices":[{"value":"Open","count":1,"is_selected":false}]},`,
+        `{"category":"contractor","choices":[]},`,
+        `{"category":"location","choices":[{"value":"A","count":1,"is_selected":false}]}],`,
+        `"plan":"pass"}`,
+        "\n",
+      ].join("")
+  })
+}
+
+test "a session answers each line as it comes, and sees other runs' edits" with scenarios {
+  with_site(() => {
+    process = start_command("site session")
+    var expected = ""
+    for command in ["check", "amend D2 --status Closed", "compact", "remove D3"] {
+      _ = output(command)
+      expected += output("query --json --status Closed")
+      process.type_text(`{"status":["Closed"]}` + "\n")
+      expect becomes_true(1s, () => process.stdout() == expected)
+    }
+  })
+}
+
+test "a session reports a wrong query, and goes on" with scenarios {
+  with_site(() => {
+    outcome = run_command(
+      "site session",
+      input: [`{"trades":[]}`, `{"page":0}`, `{"trade":[""]}`, "", `{}`].join("\n"),
+    )
+    expect outcome.exit_code == 0
+    expect outcome.stdout.lines() == [
+      `{"error":"line 1: trades isn't allowed here. Did you mean trade?"}`,
+      `{"error":"\"page\": has to be at least 1"}`,
+      `{"error":"the trade can't be blank"}`,
+      `{"error":"must be JSON, but is empty"}`,
+      output("query --json").trim(),
+    ]
   })
 }
 

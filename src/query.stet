@@ -1,5 +1,6 @@
 // Answers a query in names: a page of defects, and the choices in each category with their counts.
 import cli
+import json { Json }
 import ./choices { Choice }
 import ./defect { Category, Defect }
 import ./index { Index }
@@ -21,6 +22,7 @@ pub data Query {
 }
 
 pub Query is cli.Cli { plan as "--plan" }
+pub Query is Json
 
 pub data Counts { category: Category, choices: List<Choice> }
 
@@ -32,6 +34,8 @@ pub data Answer {
   counts: List<Counts>,
   plan: Plan,
 }
+
+pub Answer is Json
 
 fn Query.selected(self, category: Category) -> Set<Text> {
   typed = match category {

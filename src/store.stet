@@ -33,15 +33,18 @@ pub Problem is Shown {
   }
 }
 
-// `end` is where the next change goes.
+// `log` is the frames that have been replayed, and `end` is just after them, where the next goes.
 pub type Store {
   pub readonly index: Index,
   end: Place,
+  log: List<u8> = [],
   logged_edits: Int = 0,
   is_sealed: Bool = false,
 }
 
 fn file_in(folder: Path) -> Path { "{folder}/defects.db" }
+
+fn file_header(salt: u64) -> List<u8> { concat([magic, salt.le_bytes()]) }
 
 pub fn create(folder: Path) {
   io.make_folders(folder)
@@ -53,6 +56,20 @@ pub fn create(folder: Path) {
 pub fn open(folder: Path) -> Store {
   _lock = lock(folder, shared: true)
   load(folder)
+}
+
+// Catches up with other runs. That only takes the log, unless there's a new snapshot, or the file
+// no longer has what was replayed, as when a backup has been put back.
+pub fn Store.refresh(edit self, folder: Path) {
+  _lock = lock(folder, shared: true)
+  file = io.open(file_in(folder))
+  log = file.reader(at: @end.offset - @log.size).read_all()
+  is_same_snapshot = file.read_exact(0, snapshot_offset) == file_header(@end.salt)
+  if is_same_snapshot and log.strip_prefix(@log) is some(rest) {
+    @replay(rest)
+  } else {
+    self = load(folder)
+  }
 }
 
 // Makes the edits that `decide` returns, all or none. No other run changes the store in between.
@@ -111,6 +128,7 @@ fn Store.replay(edit self, log: [u8]) {
     edits = bytes.try_decode<List<Edit>>(payload) else fail Problem.damaged(@end.offset)
     @logged_edits += edits.size
     for change in take edits { @index.apply(change) }
+    @log.extend(frames.frame(@end, payload))
     @end = @end.after(payload)
   }
 }
@@ -120,7 +138,7 @@ fn save(folder: Path, take index: Index) {
   start = Place { salt, offset: snapshot_offset }
   payload = bytes.encode(index.into_snapshot())
   io.save_with(file_in(folder), add => {
-    add(concat([magic, salt.le_bytes(), frames.header(start, payload)]))
+    add(file_header(salt) + frames.header(start, payload))
     add(payload)
   })
 

@@ -71,3 +71,24 @@ test "a store is made once, and only on request" {
   create("site")
   expect create("site") fails Problem.already_a_store
 }
+
+test "an open store catches up with changes, a new snapshot and a restored backup" {
+  create("site")
+  var held = open("site")
+  put("D1")
+  backup = copy Fs.files[file]
+  put("D2")
+  held.refresh("site")
+  expect held.index == open("site").index and held.index.register.size() == 2
+
+  Fs.files[file] = backup
+  put("D3")  // The file is now as long as it was, and has the same salt.
+  held.refresh("site")
+  expect held.index == open("site").index and held.index.register.get("D2") is none
+
+  compact("site")
+  put("D4")
+  held.refresh("site")
+  held.refresh("site")
+  expect held.index == open("site").index and held.logged_edits == 1
+}
