@@ -88,6 +88,7 @@ fn main() -> u8 {
   run(options) catch e {
     exit_code: u8 = match e {
       store.Problem(:damaged(_) | :misfiled(_)) => 3
+      io.Error(io.Error { reason: :closed, .. }) => return 141  // As after `| head`.
       io.Error(_) | store.Problem(:no_store) => 2
       else => 1
     }

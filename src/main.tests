@@ -175,6 +175,14 @@ test "a session reports a wrong query, and goes on" with scenarios {
   })
 }
 
+test "a reader that goes away ends the tool quietly with 141" with scenarios {
+  with_site(() => {
+    process = start_command("site query")
+    process.close_output()
+    expect process.wait_for_exit(1m) == 141 and process.stderr() == ""
+  })
+}
+
 table Action  | arguments: Str {
   query       | "site query"
   add         | "site add D4 --trade Paint --status Open --location A/L2/Bath"
