@@ -32,19 +32,12 @@ fn seek(numbers: [Size], start: Size, wanted: Size) -> Size {
 
   var low: Int = start, high: Int = start, step = 1
   while high < numbers.size and numbers[high] < wanted {
-    invariant 0 <= low <= high <= numbers.size and step >= 1
-    invariant every i in 0..low { numbers[i] < wanted }
-
     low = high + 1
     high = min(high + step, numbers.size)
     step *= 2
   }
 
   while low < high {
-    invariant 0 <= low <= high <= numbers.size
-    invariant every i in 0..low { numbers[i] < wanted }
-    invariant every i in high..numbers.size { numbers[i] >= wanted }
-
     middle = (low + high) / 2
     if numbers[middle] < wanted { low = middle + 1 } else { high = middle }
   }

@@ -45,13 +45,7 @@ fn union(facet: Facet, choices: [Size]) -> List<Size> {
 
   if choices is [only] { return copy facet.lists[only] }
   var slots = List<Size>()
-  for at, choice in choices {
-    invariant every slot: Size {
-      slots.has(slot) == any done in choices[..at] { has_at(facet.lists, done, slot) }
-    }
-
-    slots.extend(facet.lists[choice])
-  }
+  for choice in choices { slots.extend(facet.lists[choice]) }
 
   ascending.of(slots)
 }
@@ -117,11 +111,6 @@ proof fn count_members(slots: [Size], slot_count: Int, test: fn(Int) -> Bool) {
     if slots.last() == slot_count - 1 {
       rest = slots[..slots.size - 1]
       count_members(rest, slot_count - 1, test)
-      count_same(
-        range_list(0, slot_count - 1),
-        slot => test(slot) and any item in rest { item == slot },
-        slot => test(slot) and any item in slots { item == slot },
-      )
     } else {
       count_members(slots, slot_count - 1, test)
     }

@@ -25,13 +25,7 @@ pub fn visible(
 
   var shown = copy selected
   for name in selected {
-    invariant every kept in selected { shown.has(kept) }
-
-    for place in category.lineage(name) {
-      invariant every kept in selected { shown.has(kept) }
-
-      shown.add(place)
-    }
+    for place in category.lineage(name) { shown.add(place) }
   }
 
   for number, name in names.list {
@@ -43,7 +37,6 @@ pub fn visible(
   }
 
   var values = shown.keys()
-  prove every kept in selected { values.has(kept) }
   values.sort_by(value => order_key(category, value))
   prove every kept in selected { values.has(kept) }
   values.map(value => Choice {

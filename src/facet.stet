@@ -69,15 +69,7 @@ fn add_to_rows(edit rows: List<List<Size>>, targets: [Size], number: Size) {
       == (has_at(old rows, row, other) or (other == number and targets.has(row)))
   }
 
-  for at, target in targets {
-    invariant rows.size == old rows.size and every numbers in rows { ascends(numbers) }
-    invariant every row: Size, other: Size {
-      has_at(rows, row, other)
-        == (has_at(old rows, row, other) or (other == number and targets[..at].has(row)))
-    }
-
-    ascending.add(edit rows[target], number)
-  }
+  for target in targets { ascending.add(edit rows[target], number) }
 }
 
 fn remove_from_rows(edit rows: List<List<Size>>, targets: [Size], number: Size) {
@@ -88,13 +80,5 @@ fn remove_from_rows(edit rows: List<List<Size>>, targets: [Size], number: Size) 
       == (has_at(old rows, row, other) and not (other == number and targets.has(row)))
   }
 
-  for at, target in targets {
-    invariant rows.size == old rows.size and every numbers in rows { ascends(numbers) }
-    invariant every row: Size, other: Size {
-      has_at(rows, row, other)
-        == (has_at(old rows, row, other) and not (other == number and targets[..at].has(row)))
-    }
-
-    ascending.remove(edit rows[target], number)
-  }
+  for target in targets { ascending.remove(edit rows[target], number) }
 }

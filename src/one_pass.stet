@@ -54,7 +54,6 @@ fn judge(facets: [Facet], sieves: [Sieve], slot: Size, filters: ProofOnly<[Filte
 
   var verdict = Verdict.matches
   for own, sieve in sieves {
-    invariant verdict is not :fails_several
     invariant if verdict is :fails_only(failed) { failed < own }
     invariant every at in 0..own {
       passes(facets[at], filters[at], slot) == not (verdict is :fails_only(failed) and failed == at)
@@ -62,6 +61,7 @@ fn judge(facets: [Facet], sieves: [Sieve], slot: Size, filters: ProofOnly<[Filte
 
     if sieve.lets_through(facets[own], slot) { continue }
     if verdict is :fails_only(failed) {
+      // Whichever filter is set aside, one of these two still keeps the slot out.
       prove not passes(facets[failed], filters[failed], slot)
       prove not passes(facets[own], filters[own], slot)
       return :fails_several
@@ -101,6 +101,7 @@ pub fn run(facets: [Facet], filters: [Filter], slot_count: Size) -> Found {
   sieves = List.filled_by(facets.size, own => Sieve.of(facets[own], filters[own]))
   var slots = List<Size>(), counts = facets.map(facet => List.filled(facet.lists.size, 0))
   for slot in 0..slot_count {
+    // So far, this is the answer for a store that ends at this slot.
     invariant has_right_slots(slots, facets, filters, slot)
     invariant has_right_counts(counts, facets, filters, slot)
 

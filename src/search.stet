@@ -84,9 +84,6 @@ pub proof fn counts_are_results(
     .count(slot => passes_all(facets, filters.with_item_at(own, :any_of([choice])), slot))
 
   alone = filters.with_item_at(own, :any_of([choice]))
-  prove every slot: Int {
-    passes(facets[own], alone[own], slot) == has_at(facets[own].tags, slot, choice)
-  }
 
   prove every slot: Int {
     is_credited(facets, filters, own, choice, slot) == passes_all(facets, alone, slot)
