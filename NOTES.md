@@ -14,4 +14,20 @@ The spec leaves these open. Each has the answer that the program uses today.
 4. The pages hold every defect that passes my filters, once, and no others.
 5. The answer is the same whichever way the engine works it out.
 6. An edit that was confirmed is never lost. One that was cut short by a kill or a power cut is there whole or not at all, and the lists agree with the defects either way.
-7. A damaged store is reported, and is never answered from or written over.
+7. A store whose bytes have changed is reported as damaged, and isn't answered from or written over. There are two exceptions, since both look just like a crash during an edit: a copy that has lost the end of its log opens without those edits, and so does a file that's damaged from some edit right through to its last byte.
+
+## Other rules
+- Defects are listed in the order that they were added. Amending or replacing one keeps its place.
+- A page past the last is empty, and still has the counts.
+- Choices are sorted by name, ignoring the case of A to Z, with numbers by value, so L2 comes before L10.
+- `--depth` only shortens the list of locations. It changes no count, and never hides a selected one.
+- A value that no defect has can be selected. It shows nothing.
+- A defect with no contractor is under no contractor choice. To filter for those, give them one such as "Unassigned".
+- Only a location nests at its slashes. It can't have a blank part or a semicolon.
+- An id or a name can't be blank or have a control character. A description can, and a table shows it on one line.
+- `amend --location` replaces all of a defect's locations.
+- An import is refused whole if a row is wrong or an id is on two rows. It ignores blank rows, extra columns and the case of headings.
+- Only `init` makes a store, so a mistyped folder is an error.
+- Commands on one store take turns, and wait for each other. A session holds nobody up between its queries.
+- A command that ends with a disk error, or is killed, may still have made its whole edit.
+- What was removed or replaced stays in the file until the next snapshot, which `compact` makes at once.
