@@ -79,7 +79,7 @@ Also proved:
 
 - A selected choice is always in its category's list of choices, marked as selected.
 - A page is the right stretch of the matches.
-- An append to the log succeeds only after the file has been synced.
+- An append to the log succeeds only after it has been written and then synced.
 
 Only tested:
 

@@ -204,3 +204,13 @@ test "whatever fails, a command happens completely or not at all" (action: Actio
     "site/defects.db",
   ]))
 }
+
+test "whatever fails, a store is made completely or not at all" with scenarios {
+  scenarios.run(
+    main,
+    autostart: false,
+    () => check_all_or_nothing("site init", reads: ["site query"], ignored_files: [
+      "site/defects.db",
+    ]),
+  )
+}

@@ -148,6 +148,7 @@ fn save(folder: Path, take index: Index) {
 fn append(folder: Path, end: Place, payload: [u8]) {
   // A change is sealed, and so confirmed, only once it has been synced.
   claim if succeeds { io.Appender.sync returned _ }
+  claim before io.Appender.sync(_) { io.Appender.add returned _ }
   claim before seal(_, _) { io.Appender.sync returned _ }
 
   var log = io.open_appender(file_in(folder))
