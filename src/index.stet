@@ -44,14 +44,20 @@ pub fn Index.rebuilt(take self, take changes: List<Edit>) -> Index {
   fresh
 }
 
-// Returns the id of a defect whose tags aren't the choices that its own fields give, if there's
-// one.
-pub fn Index.misfiled(self) -> Text? {
+// A defect that has been removed no longer has an id to be named by.
+pub type Misfiled = defect(id: Text) | removed
+
+// Returns a defect whose tags aren't the choices that its own fields give, or a removed one that
+// still has tags, if there's one.
+pub fn Index.misfiled(self) -> Misfiled? {
   for slot, entry in @register.slots {
-    found = entry else continue
     for own, category in Category.all {
       tagged = @facets[own].tags[slot].map(choice => @names[own].list[choice][..])
-      if Set.of(tagged) != Set.of(found.choices(category)) { return copy found.id }
+      if entry is some(found) {
+        if Set.of(tagged) != Set.of(found.choices(category)) { return :defect(found.id) }
+      } else if not tagged.is_empty() {
+        return :removed
+      }
     }
   }
 

@@ -36,7 +36,18 @@ test "a defect that's on the wrong list is noticed" {
   var index = Index.new()
   index.apply(:put(samples.at("D1", ["A/L1"])))
   index.facets[Int(Category.location)].retag(0, [0])
-  expect index.misfiled() == "D1"
+  expect index.misfiled() == :defect("D1")
+}
+
+test "a removed defect that's left on a list is noticed, and a rebuild drops it" {
+  var index = Index.new()
+  index.apply(:put(samples.at("D1", ["A/L1"])))
+  index.apply(:remove("D1"))
+  expect index.misfiled() is none
+
+  index.facets[Int(each(Category.trade, :status, :location))].retag(0, [0])
+  expect index.misfiled() == :removed
+  expect index.rebuilt([]) == Index.new()
 }
 
 test "a snapshot restores the same index" (steps: List<Step>) {

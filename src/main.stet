@@ -61,7 +61,7 @@ fn show(folder: Path, id: Str, as_json: Bool) {
 
 fn check_store(folder: Path) {
   opened = store.open(folder)
-  if opened.index.misfiled() is some(id) { fail store.Problem.misfiled(id) }
+  if opened.index.misfiled() is some(found) { fail store.Problem.misfiled(found) }
   io.write_stdout(
     "the lists agree with {opened.index.register.size().with_noun("defect", "defects")}\n"
   )

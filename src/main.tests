@@ -2,6 +2,9 @@
 import server/scenarios {
   CommandResult, check_all_or_nothing, check_concurrent, run_command, start_command, becomes_true,
 }
+import bytes
+import ./frames { Place }
+import ./index { Snapshot }
 
 // Runs a command on the store, and returns its output. It has to succeed.
 fn output(arguments: Str) -> Text {
@@ -106,6 +109,30 @@ test "defects are removed all or none, and compacting erases them" with scenario
     expect output("query") == before
     expect scenarios.read_file_bytes("site/defects.db") is some(saved)
       and not saved.contains("Hollow")
+  })
+}
+
+fn stored_bytes() -> List<u8> {
+  scenarios.read_file_bytes("site/defects.db") else panic("there's a store")
+}
+
+test "check reports wrong lists that have good checksums, and compact mends them" with scenarios {
+  with_site(() => {
+    _ = output("compact")
+    before = output("query")
+
+    saved = stored_bytes()
+    start = Place { salt: saved.le64(8) else panic("the salt follows the magic"), offset: 16 }
+    payload = frames.first(start, saved[start.offset..]) else panic("the snapshot is whole")
+    var snapshot = bytes.try_decode<Snapshot>(payload) else panic("it reads back")
+    snapshot.facets[0].lists.swap(0, 1)
+    forged = saved[..start.offset] + frames.frame(start, bytes.encode(snapshot))
+    scenarios.write_file("site/defects.db", forged)
+    expect run_command("site check")
+      == refusal(3, "the lists disagree with defect D1 (compact rebuilds them)")
+
+    _ = output("compact")
+    expect output("check") == "the lists agree with 3 defects\n" and output("query") == before
   })
 }
 

@@ -10,7 +10,7 @@
 import bytes
 import io
 import ./frames { Place }
-import ./index { Index, Snapshot }
+import ./index { Index, Misfiled, Snapshot }
 import ./register { Edit, Register }
 
 const magic = "facets1\n"
@@ -19,7 +19,7 @@ const snapshot_offset = magic.size + 8
 // Every run replays the log, so a change that would take it past this makes a snapshot instead.
 const max_logged_edits = 1000
 
-pub type Problem = no_store | already_a_store | damaged(offset: Size) | misfiled(id: Text)
+pub type Problem = no_store | already_a_store | damaged(offset: Size) | misfiled(Misfiled)
 
 pub Problem is Shown {
   fn text(self) -> Text {
@@ -28,7 +28,8 @@ pub Problem is Shown {
       :already_a_store => "there's already a store in that folder"
       :damaged(offset) =>
         "the store is damaged at or after byte {offset}, so restore it from a backup"
-      :misfiled(id) => "the lists disagree with defect {id} (compact rebuilds them)"
+      :misfiled(:defect(id)) => "the lists disagree with defect {id} (compact rebuilds them)"
+      :misfiled(:removed) => "the lists still have a removed defect (compact rebuilds them)"
     }
   }
 }
