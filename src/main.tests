@@ -232,6 +232,71 @@ test "whatever fails, a command happens completely or not at all" (action: Actio
   ]))
 }
 
+// The ways in which an edit comes to replace the whole file.
+table Rewrite   | arguments: Str {
+  large_import  | "site import many.csv"
+  full_log      | "site remove D1 D3"
+  after_a_crash | "site remove D1 D3"
+}
+
+// It moves D1, and adds defects for the rest of its rows.
+fn write_many_csv(rows: Size) {
+  var text = "id,description,trade,status,contractor,locations\nD1,,T,S,,C\n"
+  for row in 1..rows { text.add("{row},,T,S,,C\n") }
+  scenarios.write_file("many.csv", text)
+}
+
+fn Rewrite.prepare(self) {
+  room = 1000 - 3  // The site's three defects are in the log.
+  match self {
+    :large_import => write_many_csv(room + 1)
+    :full_log => {
+      write_many_csv(room - 1)
+      _ = output("import many.csv")
+    }
+    :after_a_crash => {
+      saved = stored_bytes()
+      scenarios.write_file("site/defects.db", saved[..saved.size - frames.header_size])
+    }
+  }
+}
+
+test "each rewrite makes a new snapshot, and its edit outlasts a power cut" with scenarios {
+  rewrite = each(Rewrite.all)
+  with_site(() => {
+    salt = stored_bytes().le64(8)
+    rewrite.prepare()
+    expect stored_bytes().le64(8) == salt
+    expect run_command(rewrite.arguments).exit_code == 0
+    scenarios.power_loss()
+    expect stored_bytes().le64(8) != salt
+    expect output("check") == match rewrite {
+      :large_import => "the lists agree with 1,000 defects\n"
+      :full_log => "the lists agree with 996 defects\n"
+      :after_a_crash => "the lists agree with 1 defect\n"
+    }
+  })
+}
+
+test "whatever fails, an edit that makes a snapshot happens completely or not at all"
+    with scenarios {
+  rewrite = each(Rewrite.all)
+  with_site(() => {
+    rewrite.prepare()
+    check_all_or_nothing(rewrite.arguments, reads: ["site query"], ignored_files: [
+      "site/defects.db",
+    ])
+  })
+}
+
+test "a new snapshot loses no edit that's made at the same time" with scenarios {
+  rewrite = each(Rewrite.all)
+  with_site(() => {
+    rewrite.prepare()
+    check_concurrent(rewrite.arguments, Action.add.arguments, reads: ["site query"])
+  })
+}
+
 test "whatever fails, a store is made completely or not at all" with scenarios {
   scenarios.run(
     main,
