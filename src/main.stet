@@ -38,6 +38,8 @@ type Ids = List<Text> where it.size > 0
 Options is cli.Cli { folder as "FOLDER", command as "COMMAND" }
 
 fn import_sheet(folder: Path, contents: [u8]) {
+  claim before Console.print(_) { store.change returned _ }
+
   defects = sheet.read(contents)
   var replaced = 0
   store.change(folder, register => {
@@ -68,6 +70,13 @@ fn check_store(folder: Path) {
 }
 
 fn run(options: Options) {
+  // No command reports an edit that the store didn't confirm, or has another way to write.
+  claim if succeeds and options.command is :import(_) | :add(_, _) | :amend(_, _) | :remove(_) {
+    store.change returned _
+  }
+
+  claim never uses files except [files.read, io.lock, io.make_folders, store.save, store.append]
+
   folder = options.folder.path()
   match options.command {
     :init => store.create(folder)

@@ -75,6 +75,8 @@ pub fn Store.refresh(edit self, folder: Path) {
 
 // Makes the edits that `decide` returns, all or none. No other run changes the store in between.
 pub fn change<E>(folder: Path, decide: fn(Register) -> List<Edit> fails E) {
+  claim if succeeds { Store.commit returned _ }
+
   _lock = lock(folder, shared: false)
   var store = load(folder)
   if not store.is_sealed {
@@ -84,10 +86,24 @@ pub fn change<E>(folder: Path, decide: fn(Register) -> List<Edit> fails E) {
   }
 
   edits = decide(store.index.register)
-  if store.logged_edits + edits.size > max_logged_edits {
-    save(folder, (take store.index).rebuilt(edits))
+  store.commit(folder, edits)
+}
+
+fn Store.commit(take self, folder: Path, take edits: List<Edit>) {
+  // The edits are confirmed only once they've been saved, in the log or in a new snapshot.
+  claim if succeeds { append returned _ or save returned _ }
+  claim before append(into, end, payload) {
+    into == folder and end == old @end and payload == bytes.encode(old edits)
+  }
+
+  claim before save(into, index) {
+    into == folder and identical(index, (old @index).rebuilt(old edits))
+  }
+
+  if @logged_edits + edits.size > max_logged_edits {
+    save(folder, (take @index).rebuilt(edits))
   } else {
-    append(folder, store.end, bytes.encode(edits))
+    append(folder, @end, bytes.encode(edits))
   }
 }
 
@@ -135,6 +151,11 @@ fn Store.replay(edit self, log: [u8]) {
 }
 
 fn save(folder: Path, take index: Index) {
+  // A snapshot is sealed, and so confirmed, only once it has durably replaced the store's file.
+  claim if succeeds { io.save_with returned _ }
+  claim before io.save_with(path, durable, _) { durable and path == file_in(folder) }
+  claim before seal(_, _) { io.save_with returned _ }
+
   salt = Random.bytes(8).le64(0) else panic("eight bytes make a salt")
   start = Place { salt, offset: snapshot_offset }
   payload = bytes.encode(index.into_snapshot())
