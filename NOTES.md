@@ -6,6 +6,7 @@ The spec leaves these open. Each has the answer that the program uses today.
 - **Is a choice with no defects listed when it isn't selected?** No, unless it's a location that holds a selected one.
 - **Are "Plumbing" and "plumbing" one trade?** No. Names are compared exactly, apart from spaces at their ends, so a stray spelling shows as a choice of its own.
 - **Can a defect have several trades or contractors?** No. It has one trade, one status, at most one contractor, and one location or more.
+- **Should an open session notice that its snapshot has been damaged on the disk?** No (rule 7). It would have to read the whole store for every query, which is what a session is there to avoid. Any other command reports the damage.
 
 ## Rules that must always hold
 1. The count beside a choice is the number of defects that I get if I choose it alone in its category and keep my other filters.
@@ -14,7 +15,10 @@ The spec leaves these open. Each has the answer that the program uses today.
 4. The pages hold every defect that passes my filters, once, and no others.
 5. The answer is the same whichever way the engine works it out.
 6. An edit that was confirmed is never lost. One that was cut short by a kill or a power cut is there whole or not at all, and the lists agree with the defects either way.
-7. A store whose bytes have changed is reported as damaged, and isn't answered from or written over. There are two exceptions, since both look just like a crash during an edit: a copy that has lost the end of its log opens without those edits, and so does a file that's damaged from some edit right through to its last byte.
+7. Damaged bytes are never answered from.
+   - A command that starts on a store whose bytes have changed reports it as damaged, with exit code 3, and doesn't answer or write over it. That includes starting a session.
+   - A session that's already open reads the file's first 16 bytes and its log again before each answer. If those are damaged, it ends with the same report and no answer. It doesn't read its snapshot again. So if only the snapshot is damaged, it doesn't notice, and goes on answering rightly from the copy that it checked. A new snapshot is checked in full.
+   - Some damage looks just like a crash during an edit, and isn't reported. A copy that has lost the end of its log opens without those edits, and so does a file that's damaged from some edit right through to its end. Damage to just the 16 bytes that mark the log's end, or bytes added after them, loses nothing.
 
 ## Other rules
 - Defects are listed in the order that they were added. Amending or replacing one keeps its place.

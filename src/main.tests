@@ -185,6 +185,54 @@ test "a session answers each line as it comes, and sees other runs' edits" with 
   })
 }
 
+fn damage_at(offset: Size) -> CommandResult {
+  refusal(3, "the store is damaged at or after byte {offset}, so restore it from a backup")
+}
+
+// Changes a letter of D1's description in the store's file.
+fn damage_description() {
+  scenarios.write_file("site/defects.db", stored_bytes().replace("Hollow", "Follow"))
+}
+
+// Starts a session, and waits for it to answer a query that has no filters.
+fn open_session() -> scenarios.HostProcess {
+  process = start_command("site session")
+  process.type_text("\{}\n")
+  expect becomes_true(1s, () => process.stdout().ends_with("\n"))
+  process
+}
+
+test "a damaged snapshot stops every new run, while an open session still answers rightly"
+    with scenarios {
+  with_site(() => {
+    _ = output("compact")
+    answer = output("query --json")
+    process = open_session()
+    damage_description()
+    damaged = stored_bytes()
+    for action in Action.all { expect run_command(action.arguments) == damage_at(8) }
+    for command in ["show D1", "check", "session"] {
+      expect run_command("site {command}", input: "\{}\n") == damage_at(8)
+    }
+
+    process.type_text("\{}\n")
+    process.close_input()
+    expect process.wait_for_exit(1s) == 0 and process.stdout() == answer + answer
+    expect stored_bytes() == damaged
+  })
+}
+
+test "a damaged log ends an open session, with no more answers" with scenarios {
+  with_site(() => {
+    answer = output("query --json")
+    process = open_session()
+    damage_description()
+    process.type_text("\{}\n")
+    expect process.wait_for_exit(1s) == 3 and process.stdout() == answer
+    expect process.stderr() == damage_at(52).stderr  // An empty snapshot ends there.
+  })
+}
+
 test "a session reports a wrong query, and goes on" with scenarios {
   with_site(() => {
     outcome = run_command(

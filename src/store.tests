@@ -65,6 +65,70 @@ test "damage to any byte before the seal is reported, and isn't written over" {
   }
 }
 
+test "damage to the seal, or bytes after it, loses nothing" {
+  create("site")
+  put("D1")
+  whole = copy Fs.files[file]
+  for at in whole.size - frames.header_size..=whole.size {
+    var broken = copy whole
+    if at < whole.size { broken[at] ^= 4 } else { broken.push(4) }
+    Fs.files[file] = broken
+    expect ids() == ["D1"]
+    put("D2")
+    expect ids() == ["D1", "D2"]
+  }
+}
+
+// Makes a store with one defect in its snapshot, and returns where its log starts.
+fn create_with_snapshot() -> Size {
+  create("site")
+  put("D1")
+  compact("site")
+  open("site").end.offset
+}
+
+test "an open store reports damage to the header or the log, and no other changes its answers" {
+  log_offset = create_with_snapshot()
+  put("D2")
+  opened = open("site")
+  put("D3")  // The log has an edit that it has replayed, and one that it hasn't.
+  latest = open("site")
+  whole = copy Fs.files[file]
+  for at in 0..whole.size {
+    var broken = copy whole, held = copy opened
+    broken[at] ^= 4
+    Fs.files[file] = broken
+    if at < snapshot_offset or log_offset <= at < latest.end.offset {
+      expect held.refresh("site") fails Problem.damaged(_)
+    } else {
+      held.refresh("site")
+      expect held.index == latest.index
+    }
+  }
+}
+
+test "an open store checks every byte of a new snapshot" {
+  _ = create_with_snapshot()
+  var held = open("site")
+  compact("site")
+  whole = copy Fs.files[file]
+  for at in 0..whole.size - frames.header_size {
+    var broken = copy whole
+    broken[at] ^= 4
+    Fs.files[file] = broken
+    expect held.refresh("site") fails Problem.damaged(_)
+  }
+}
+
+test "a file that's cut short inside its snapshot is damaged" {
+  log_offset = create_with_snapshot()
+  whole = copy Fs.files[file]
+  for size in 0..log_offset {
+    Fs.files[file] = whole[..size]
+    expect open("site") fails Problem.damaged(_)
+  }
+}
+
 test "a store is made once, and only on request" {
   expect open("site") fails Problem.no_store
   expect put("D1") fails Problem.no_store
