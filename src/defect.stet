@@ -68,9 +68,31 @@ pub fn Category.clean(self, typed: Str) -> Text {
   if self is :location { clean_location(typed) } else { clean_name(@name, typed) }
 }
 
+// Whether `value` is `choice` itself or a place inside it, so "A/L1" takes in "A/L1/Bath" but not
+// "A/L10".
+pub spec fn takes_in(category: Category, choice: [u8], value: [u8]) -> Bool {
+  choice == value
+    or (category is :location
+      and choice.size < value.size
+      and value[choice.size] == '/'
+      and value[..choice.size] == choice)
+}
+
+// Whether choosing `choice` in its category shows a defect, going by the defect's own fields.
+pub spec fn is_under(defect: Defect, category: Category, choice: [u8]) -> Bool {
+  match category {
+    :trade => defect.trade == choice
+    :status => defect.status == choice
+    :contractor => defect.contractor is some(name) and name == choice
+    :location => any path in defect.locations { takes_in(category, choice, path) }
+  }
+}
+
 // Returns the places that hold `value`, outermost first, and then `value` itself. Only locations
 // nest, so the slash in a contractor such as "Ravi s/o Muthu" is part of the name.
 pub fn Category.lineage(self, value: Str) -> List<Str> {
+  claim every choice: Text { result.has(choice) == takes_in(self, choice, value) }
+
   var choices = List<Str>()
   if self is :location {
     for at, byte in value.bytes {
@@ -103,6 +125,8 @@ pub fn Defect.of(draft: Draft) -> Defect {
 
 // Returns the choices that show this defect. A floor is there once for each of its tagged rooms.
 pub fn Defect.choices(self, category: Category) -> List<Str> {
+  claim every choice: Text { result.has(choice) == is_under(self, category, choice) }
+
   match category {
     :trade => [@trade[..]]
     :status => [@status[..]]

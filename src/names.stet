@@ -1,18 +1,24 @@
 // The names of one category's choices, numbered from 0 as they're first seen.
 
 pub type Names { pub readonly list: List<Text> = [], numbers: Map<Text, Size> = Map() }
-  claim every _, number in @numbers { number < @list.size }
+  // Each name has one number, and each number one name.
+  claim every name, number in @numbers { number < @list.size and @list[number] == name }
+  claim every number, name in @list { @numbers.get(name) == number }
 
 pub fn Names.new() -> Names { Names {} }
 
 pub fn Names.find(self, name: Str) -> Size? {
   claim if result is some(number) { number < @list.size }
+  claim every number, listed in @list { (result == number) == (listed == name) }
 
   try @numbers.get(name)
 }
 
 // Returns the name's number, which is a new one if the name is.
 pub fn Names.add(edit self, name: Str) -> ignorable Size {
+  claim result < @list.size and @list[result] == name
+  claim (old @list).is_prefix_of(@list) and @list.size == max(old @list.size, result + 1)
+
   if @find(name) is some(number) { return number }
   number = @list.size
   @list.push(name)
