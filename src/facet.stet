@@ -38,6 +38,9 @@ pub fn Facet.of_lists(take lists: List<List<Size>>, slot_count: Size) -> Facet? 
 // Gives a slot these choices in place of its old ones. They may be in any order, and may repeat.
 pub fn Facet.retag(edit self, slot: Size, choices: [Size]) {
   claim @tags.size == max(old @tags.size, slot + 1)
+  claim @lists.size == old @lists.size
+    or (@lists.size > old @lists.size and any choice in choices { choice == @lists.size - 1 })
+  claim every choice in choices { choice < @lists.size }
   claim every choice: Size { has_at(@tags, slot, choice) == choices.has(choice) }
   claim every other: Size, choice: Size {
     if other != slot {

@@ -1,7 +1,7 @@
 // The defects together with a facet for each category, which every edit keeps in step with them.
 import bytes { Bytes }
-import ./defect { Category, Defect }
-import ./facet { Facet }
+import ./defect { Category, Defect, is_under }
+import ./facet { Facet, has_at }
 import ./names { Names }
 import ./register { Edit, Register }
 
@@ -11,10 +11,41 @@ pub type Index {
   pub readonly names: List<Names>,
   pub readonly facets: List<Facet>,
 }
-  claim @facets.size == Category.all.size
+  claim @facets.size == @names.size == Category.all.size
   claim every facet in @facets { facet.tags.size == @register.slots.size }
+  claim every own, facet in @facets { facet.lists.size == @names[own].list.size }
+
+pub spec fn is_tagged(facet: Facet, numbered: Names, slot: Int, name: [u8]) -> Bool {
+  any choice in 0..numbered.list.size {
+    numbered.list[choice] == name and has_at(facet.tags, slot, choice)
+  }
+}
+
+// A slot has the tags of its defect's own fields and no others, or none if the defect was removed.
+pub spec fn is_slot_filed(
+  facet: Facet,
+  numbered: Names,
+  category: Category,
+  slot: Int,
+  entry: Defect?,
+) -> Bool {
+  every name: Text {
+    is_tagged(facet, numbered, slot, name)
+      == (entry is some(found) and is_under(found, category, name))
+  }
+}
+
+// This isn't a claim on the type, because a load trusts the saved lists, and leaves it to `check`
+// to compare them with the defects.
+pub spec fn Index.is_filed(self) -> Bool {
+  every own in 0..Category.all.size, slot in 0..@register.slots.size {
+    is_slot_filed(@facets[own], @names[own], Category.all[own], slot, @register.slots[slot])
+  }
+}
 
 pub fn Index.new() -> Index {
+  claim result.is_filed()
+
   Index {
     register: Register.new(),
     names: List.filled(Category.all.size, Names.new()),
@@ -23,20 +54,38 @@ pub fn Index.new() -> Index {
 }
 
 pub fn Index.apply(edit self, take change: Edit) {
+  claim if (old self).is_filed() { @is_filed() }
+
   slot = @register.apply(change) else return
   for own, category in Category.all {
-    var choices = List<Size>()
-    if @register.slots[slot] is some(found) {
-      for name in found.choices(category) { choices.push(@names[own].add(name)) }
-    }
-
-    @facets[own].retag(slot, choices)
+    wanted = choices_of(@register.slots[slot], category)
+    retag_by_name(edit @facets[own], edit @names[own], slot, wanted)
   }
+}
+
+fn choices_of(entry: Defect?, category: Category) -> List<Str> {
+  if entry is some(found) { found.choices(category) } else { [] }
+}
+
+fn retag_by_name(edit facet: Facet, edit numbered: Names, slot: Size, wanted: [Str]) {
+  proved require facet.lists.size == numbered.list.size
+  claim facet.lists.size == numbered.list.size
+  claim facet.tags.size == max(old facet.tags.size, slot + 1)
+  claim every name: Text { is_tagged(facet, numbered, slot, name) == wanted.has(name) }
+  claim every other: Size, name: Text {
+    if other != slot {
+      is_tagged(facet, numbered, other, name) == is_tagged(old facet, old numbered, other, name)
+    }
+  }
+
+  facet.retag(slot, numbered.add_all(wanted))
 }
 
 // Makes the edits and builds the lists afresh, with no gaps and no unused names. That takes linear
 // time however many edits there are, whereas `apply` may have to shift a long list for each.
 pub fn Index.rebuilt(take self, take changes: List<Edit>) -> Index {
+  claim result.is_filed()
+
   Index { register, .. } = take self
   var edited = register, fresh = Index.new()
   for change in take changes { edited.apply(change) }
@@ -50,18 +99,39 @@ pub type Misfiled = defect(id: Text) | removed
 // Returns a defect whose tags aren't the choices that its own fields give, or a removed one that
 // still has tags, if there's one.
 pub fn Index.misfiled(self) -> Misfiled? {
+  claim (result is none) == @is_filed()
+
   for slot, entry in @register.slots {
-    for own, category in Category.all {
-      tagged = @facets[own].tags[slot].map(choice => @names[own].list[choice][..])
-      if entry is some(found) {
-        if Set.of(tagged) != Set.of(found.choices(category)) { return :defect(found.id) }
-      } else if not tagged.is_empty() {
-        return :removed
-      }
+    if not @has_right_tags(slot) {
+      return if entry is some(found) { :defect(found.id) } else { :removed }
     }
   }
 
   none
+}
+
+fn Index.has_right_tags(self, slot: Size) -> Bool {
+  proved require slot < @register.slots.size
+  claim result == every own in 0..Category.all.size {
+    is_slot_filed(@facets[own], @names[own], Category.all[own], slot, @register.slots[slot])
+  }
+
+  for own, category in Category.all {
+    tagged = tag_names(@facets[own], @names[own], slot)
+    wanted = Set.of(choices_of(@register.slots[slot], category))
+    prove (tagged == wanted)
+      == is_slot_filed(@facets[own], @names[own], category, slot, @register.slots[slot])
+    if tagged != wanted { return false }
+  }
+
+  true
+}
+
+fn tag_names(facet: Facet, numbered: Names, slot: Size) -> Set<Str> {
+  from numbered
+  claim every name: Text { result.has(name) == is_tagged(facet, numbered, slot, name) }
+
+  Set.of(facet.tags[slot].map(choice => numbered.list[choice][..]))
 }
 
 // An index as it's saved. A defect's slot is its position, and a choice's number is its name's.

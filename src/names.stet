@@ -25,3 +25,22 @@ pub fn Names.add(edit self, name: Str) -> ignorable Size {
   @numbers[name] = number
   number
 }
+
+pub fn Names.add_all(edit self, names: [Str]) -> List<Size> {
+  claim result.size == names.size
+  claim every at, number in result { number < @list.size and @list[number] == names[at] }
+  claim (old @list).is_prefix_of(@list)
+  claim @list.size == old @list.size or any number in result { number == @list.size - 1 }
+
+  var numbers = List<Size>()
+  for done, name in names {
+    invariant numbers.size == done
+    invariant every at, number in numbers { number < @list.size and @list[number] == names[at] }
+    invariant (old @list).is_prefix_of(@list)
+    invariant @list.size == old @list.size or any number in numbers { number == @list.size - 1 }
+
+    numbers.push(@add(name))
+  }
+
+  numbers
+}

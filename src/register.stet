@@ -27,6 +27,8 @@ pub fn Register.get(self, id: Str) -> read Defect? {
 pub fn Register.apply(edit self, take change: Edit) -> ignorable Size? {
   claim @slots.size
     == if result is some(slot) { max(old @slots.size, slot + 1) } else { old @slots.size }
+  claim if result is some(slot) { slot <= old @slots.size }
+  claim every slot, entry in old @slots { result == slot or @slots[slot] == entry }
 
   match take change {
     :put(defect) => {
