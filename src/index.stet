@@ -3,7 +3,7 @@ import bytes { Bytes }
 import ./defect { Category, Defect, is_under }
 import ./facet { Facet, has_at }
 import ./names { Names }
-import ./register { Edit, Register }
+import ./register { Edit, Register, is_left_by, is_left_by_all }
 
 // `names` and `facets` are in the order of `Category.all`.
 pub type Index {
@@ -55,6 +55,9 @@ pub fn Index.new() -> Index {
 
 pub fn Index.apply(edit self, take change: Edit) {
   claim if (old self).is_filed() { @is_filed() }
+  claim every found: Defect {
+    @register.holds(found) == is_left_by(old change, found, (old @register).holds(found))
+  }
 
   slot = @register.apply(change) else return
   for own, category in Category.all {
@@ -85,11 +88,39 @@ fn retag_by_name(edit facet: Facet, edit numbered: Names, slot: Size, wanted: [S
 // time however many edits there are, whereas `apply` may have to shift a long list for each.
 pub fn Index.rebuilt(take self, take changes: List<Edit>) -> Index {
   claim result.is_filed()
+  claim every found: Defect {
+    result.register.holds(found) == is_left_by_all(old changes, found, (old @register).holds(found))
+  }
 
   Index { register, .. } = take self
-  var edited = register, fresh = Index.new()
-  for change in take changes { edited.apply(change) }
-  for defect in take edited.into_defects() { fresh.apply(:put(defect)) }
+  var edited = register
+  for done, change in take changes {
+    invariant every found: Defect {
+      edited.holds(found)
+        == is_left_by_all((old changes)[..done], found, (old @register).holds(found))
+    }
+
+    edited.apply(change)
+  }
+
+  Index.of(edited.into_defects())
+}
+
+fn Index.of(take defects: List<Defect>) -> Index {
+  proved require every one in defects, other in defects { one == other or one.id != other.id }
+  claim result.is_filed()
+  claim every found: Defect { result.register.holds(found) == (old defects).has(found) }
+
+  var fresh = Index.new()
+  for done, added in take defects {
+    invariant fresh.is_filed()
+    invariant every found: Defect {
+      fresh.register.holds(found) == (old defects)[..done].has(found)
+    }
+
+    fresh.apply(:put(added))
+  }
+
   fresh
 }
 

@@ -9,13 +9,38 @@ pub type Edit = put(Defect) | remove(Text)
 pub Edit is Bytes { is_saved = true }
 
 pub type Register { pub readonly slots: List<Defect?> = [], slot_by_id: Map<Text, Size> = Map() }
-  claim every _, slot in @slot_by_id { slot < @slots.size }
+  // An id leads to its own defect, and each defect is found by its id, so no two share one.
+  claim every id, slot in @slot_by_id {
+    slot < @slots.size and @slots[slot] is some(found) and found.id == id
+  }
+  claim every slot, entry in @slots {
+    if entry is some(found) { @slot_by_id.get(found.id) == slot }
+  }
+
+pub spec fn Register.holds(self, defect: Defect) -> Bool {
+  any entry in @slots { entry == defect }
+}
+
+// Whether a defect, with exactly these fields, should be there after an edit.
+pub spec fn is_left_by(change: Edit, defect: Defect, was_there: Bool) -> Bool {
+  match change {
+    :put(new) => defect == new or (was_there and defect.id != new.id)
+    :remove(id) => was_there and defect.id != id
+  }
+}
+
+pub spec fn is_left_by_all(changes: [Edit], defect: Defect, was_there: Bool) -> Bool {
+  last = changes.last() else return was_there
+  is_left_by(last, defect, is_left_by_all(changes[..changes.size - 1], defect, was_there))
+}
 
 pub fn Register.new() -> Register { Register {} }
 
 pub fn Register.size(self) -> Size { @slot_by_id.size }
 
 pub fn Register.get(self, id: Str) -> read Defect? {
+  claim every defect: Defect { (result == defect) == (@holds(defect) and defect.id == id) }
+
   if @slots[try @slot_by_id.get(id)] is some(found) {
     found
   } else {
@@ -25,6 +50,10 @@ pub fn Register.get(self, id: Str) -> read Defect? {
 
 // Returns the slot that changed, or none if there was nothing to remove.
 pub fn Register.apply(edit self, take change: Edit) -> ignorable Size? {
+  claim every defect: Defect {
+    @holds(defect) == is_left_by(old change, defect, (old self).holds(defect))
+  }
+
   claim @slots.size
     == if result is some(slot) { max(old @slots.size, slot + 1) } else { old @slots.size }
   claim if result is some(slot) { slot <= old @slots.size }
@@ -45,6 +74,8 @@ pub fn Register.apply(edit self, take change: Edit) -> ignorable Size? {
 }
 
 pub fn Register.into_defects(take self) -> List<Defect> {
+  claim every defect: Defect { result.has(defect) == (old self).holds(defect) }
+
   var defects = List<Defect>()
   for slot in take @slots {
     if take slot is some(defect) { defects.push(defect) }
