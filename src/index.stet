@@ -171,8 +171,24 @@ pub data SavedFacet { names: List<Text>, lists: List<List<Size>> }
 
 pub Snapshot is Bytes { is_saved = true }
 
+// The snapshot has the index's defects, each at its slot, and its names and lists.
+pub spec fn Snapshot.is_of(self, index: Index) -> Bool {
+  index.register.has_just(@defects)
+    and @facets.size == index.facets.size
+    and every own, saved in @facets {
+      saved.names == index.names[own].list and saved.lists == index.facets[own].lists
+    }
+}
+
+// An index that was rightly filed when it was saved is rightly filed when it's restored.
+pub proof fn restored_is_filed(saved: Index, snapshot: Snapshot, restored: Index) {
+  require saved.is_filed(), snapshot.is_of(saved), snapshot.is_of(restored)
+  claim restored.is_filed()
+}
+
 pub fn Index.into_snapshot(take self) -> Snapshot {
   require @register.size() == @register.slots.size  // Gaps would shift the slots, so rebuild first.
+  claim result.is_of(old self)
 
   facets = List.filled_by(@facets.size, own => SavedFacet {
     names: @names[own].list,
@@ -185,18 +201,24 @@ pub fn Index.into_snapshot(take self) -> Snapshot {
 
 // Returns none if the snapshot's parts don't fit together.
 pub fn Index.restore(take snapshot: Snapshot) -> Index? {
-  Snapshot { defects, facets: saved_facets } = take snapshot
-  slot_count = defects.size
-  var register = Register.new(), all_names = List<Names>(), facets = List<Facet>()
-  for defect in take defects { register.apply(:put(defect)) }
-  if register.slots.size != slot_count { return none }
+  claim if result is some(index) { (old snapshot).is_of(index) }
 
-  for saved in take saved_facets {
-    var numbered = Names.new()
-    for name in saved.names { numbered.add(name) }
-    if not numbered.list.size == saved.names.size == saved.lists.size { return none }
-    all_names.push(numbered)
-    facets.push(try Facet.of_lists(take saved.lists, slot_count))
+  Snapshot { defects, facets: saved_facets } = take snapshot
+  register = try Register.of(defects)
+  var all_names = List<Names>(), facets = List<Facet>()
+  for done, saved in take saved_facets {
+    invariant all_names.size == facets.size == done
+    invariant every own, earlier in (old snapshot).facets[..done] {
+      earlier.names == all_names[own].list and earlier.lists == facets[own].lists
+    }
+
+    invariant every own, facet in facets {
+      facet.lists.size == all_names[own].list.size and facet.tags.size == register.slots.size
+    }
+
+    if saved.names.size != saved.lists.size { return none }
+    all_names.push(try Names.of(saved.names))
+    facets.push(try Facet.of_lists(take saved.lists, register.slots.size))
   }
 
   if facets.size == Category.all.size { Index { register, names: all_names, facets } } else { none }

@@ -7,6 +7,20 @@ pub type Names { pub readonly list: List<Text> = [], numbers: Map<Text, Size> = 
 
 pub fn Names.new() -> Names { Names {} }
 
+// Numbers the names by their positions. Returns none if one is there twice.
+pub fn Names.of(list: [Text]) -> Names? {
+  claim if result is some(names) { names.list == list }
+
+  var names = Names.new()
+  for number, name in list {
+    invariant names.list == list[..number]
+
+    if names.add(name) != number { return none }
+  }
+
+  names
+}
+
 pub fn Names.find(self, name: Str) -> Size? {
   claim if result is some(number) { number < @list.size }
   claim every number, listed in @list { (result == number) == (listed == name) }

@@ -16,9 +16,15 @@ pub type Register { pub readonly slots: List<Defect?> = [], slot_by_id: Map<Text
   claim every slot, entry in @slots {
     if entry is some(found) { @slot_by_id.get(found.id) == slot }
   }
+  claim @slot_by_id.size == @slots.count(entry => entry is not none)
 
 pub spec fn Register.holds(self, defect: Defect) -> Bool {
   any entry in @slots { entry == defect }
+}
+
+// These are its defects, in order and with no gaps.
+pub spec fn Register.has_just(self, defects: [Defect]) -> Bool {
+  @slots.size == defects.size and every slot, defect in defects { @slots[slot] == defect }
 }
 
 // Whether a defect, with exactly these fields, should be there after an edit.
@@ -35,6 +41,20 @@ pub spec fn is_left_by_all(changes: [Edit], defect: Defect, was_there: Bool) -> 
 }
 
 pub fn Register.new() -> Register { Register {} }
+
+// Gives each defect its position as its slot. Returns none if two have the same id.
+pub fn Register.of(take defects: List<Defect>) -> Register? {
+  claim if result is some(register) { register.has_just(old defects) }
+
+  var register = Register.new()
+  for slot, defect in take defects {
+    invariant register.has_just((old defects)[..slot])
+
+    if register.apply(:put(defect)) != slot { return none }
+  }
+
+  register
+}
 
 pub fn Register.size(self) -> Size { @slot_by_id.size }
 
@@ -75,6 +95,7 @@ pub fn Register.apply(edit self, take change: Edit) -> ignorable Size? {
 
 pub fn Register.into_defects(take self) -> List<Defect> {
   claim every defect: Defect { result.has(defect) == (old self).holds(defect) }
+  claim if (old self).size() == old @slots.size { (old self).has_just(result) }
 
   var defects = List<Defect>()
   for slot in take @slots {

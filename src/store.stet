@@ -9,6 +9,7 @@
 // shows that all before it is on the disk, so damage to the last change isn't taken for a torn end.
 import bytes
 import io
+import ./defect { Defect }
 import ./frames { Place }
 import ./index { Index, Misfiled, Snapshot }
 import ./register { Edit, Register }
@@ -109,6 +110,13 @@ fn Store.commit(take self, folder: Path, take edits: List<Edit>) {
 
 // Folds the log into a new snapshot, which leaves out whatever was removed or replaced.
 pub fn compact(folder: Path) {
+  // It loses no defect, and brings none back.
+  claim before save(_, saved) {
+    last load returned loaded and every found: Defect {
+      saved.register.holds(found) == loaded.index.register.holds(found)
+    }
+  }
+
   _lock = lock(folder, shared: false)
   Store { index, .. } = load(folder)
   save(folder, index.rebuilt([]))
@@ -138,6 +146,8 @@ fn load(folder: Path) -> Store {
 
 // Applies the changes in `log`, which is the file from `end` on.
 fn Store.replay(edit self, log: [u8]) {
+  claim if (old @index).is_filed() { @index.is_filed() }
+
   found = frames.read(@end, log) catch e { fail Problem.damaged(e.offset) }
   for payload in found.payloads {
     @is_sealed = payload.is_empty()
@@ -151,6 +161,8 @@ fn Store.replay(edit self, log: [u8]) {
 }
 
 fn save(folder: Path, take index: Index) {
+  proved require index.is_filed()
+
   // A snapshot is sealed, and so confirmed, only once it has durably replaced the store's file.
   claim if succeeds { io.save_with returned _ }
   claim before io.save_with(path, durable, _) { durable and path == file_in(folder) }
