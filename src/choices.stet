@@ -1,16 +1,43 @@
 // Which choices an answer lists for a category, and in what order.
-import ./defect { Category }
+import ./defect { Category, level, takes_in }
 import ./names { Names }
 
 pub data Choice { value: Text, count: Int, is_selected: Bool }
 
 // A name that no defect has ever had is in no list, so its count is 0.
+pub spec fn count_beside(name: [u8], names: Names, counts: [Int]) -> Int {
+  number = names.list.find_where(listed => listed == name) else return 0
+  counts.get(number) else 0
+}
+
 fn count_of(name: Str, names: Names, counts: [Int]) -> Int {
+  claim result == count_beside(name, names, counts)
+
   if names.find(name) is some(number) { counts[number] } else { 0 }
 }
 
-// Lists the selected choices, the places that hold them, and each other choice that would show a
-// defect and is at most `depth` levels deep. `counts` has a count for each of `names`.
+// The selected choices are listed, with the places that hold them, and so is each other choice that
+// would show a defect and is at most `depth` levels deep.
+pub spec fn is_due(
+  category: Category,
+  name: [u8],
+  count: Int,
+  selected: Set<Text>,
+  depth: Int?,
+) -> Bool {
+  (any chosen in selected { takes_in(category, name, chosen) })
+    or (count > 0 and (depth is not some(most) or level(category, name) <= most))
+}
+
+pub spec fn is_listed(listed: [Choice], name: [u8]) -> Bool {
+  any choice in listed { choice.value == name }
+}
+
+pub spec fn has_no_repeat(listed: [Choice]) -> Bool {
+  every i in 0..listed.size, j in 0..listed.size { i == j or listed[i].value != listed[j].value }
+}
+
+// Lists the choices that are due. `counts` has a count for each of `names`.
 pub fn visible(
   category: Category,
   names: Names,
@@ -18,25 +45,26 @@ pub fn visible(
   selected: Set<Text>,
   depth: Int?,
 ) -> List<Choice> {
+  proved require counts.size == names.list.size
+
   // A selected choice stays visible even at zero.
   claim every name in selected {
     any choice in result { choice.value == name and choice.is_selected }
   }
 
-  var shown = copy selected
-  for name in selected {
-    for place in category.lineage(name) { shown.add(place) }
+  claim every choice in result {
+    choice.count == count_beside(choice.value, names, counts)
+      and choice.is_selected == selected.has(choice.value)
   }
 
-  for number, name in names.list {
-    invariant every kept in selected { shown.has(kept) }
-
-    if counts[number] > 0 and (depth is not some(most) or category.lineage(name).size <= most) {
-      shown.add(name)
-    }
+  claim every name: Text {
+    is_listed(result, name)
+      == is_due(category, name, count_beside(name, names, counts), selected, depth)
   }
 
-  var values = shown.keys()
+  claim has_no_repeat(result)
+
+  var values = due_names(category, names, counts, selected, depth).keys()
   values.sort_by(value => order_key(category, value))
   prove every kept in selected { values.has(kept) }
   values.map(value => Choice {
@@ -44,6 +72,46 @@ pub fn visible(
     count: count_of(value, names, counts),
     is_selected: selected.has(value),
   })
+}
+
+fn due_names(
+  category: Category,
+  names: Names,
+  counts: [Int],
+  selected: Set<Text>,
+  depth: Int?,
+) -> Set<Text> {
+  proved require counts.size == names.list.size
+  claim every name: Text {
+    result.has(name) == is_due(category, name, count_beside(name, names, counts), selected, depth)
+  }
+
+  var shown = with_holders(category, selected)
+  spec pinned = shown
+  for number, name in names.list {
+    invariant every other: Text {
+      shown.has(other)
+        == (pinned.has(other) or any done in 0..number {
+          names.list[done] == other
+            and counts[done] > 0
+            and (depth is not some(most) or level(category, other) <= most)
+        })
+    }
+
+    if counts[number] > 0 and (depth is not some(most) or category.lineage(name).size <= most) {
+      shown.add(name)
+    }
+  }
+
+  shown
+}
+
+fn with_holders(category: Category, selected: Set<Text>) -> Set<Text> {
+  claim every name: Text {
+    result.has(name) == any chosen in selected { takes_in(category, name, chosen) }
+  }
+
+  Set.of(selected.keys().flat_map(name => category.lineage(name).map(place => Text(place))))
 }
 
 // Puts each place just before what it holds, and "L2" before "L10". A name has no zero byte, so one

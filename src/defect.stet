@@ -78,6 +78,11 @@ pub spec fn takes_in(category: Category, choice: [u8], value: [u8]) -> Bool {
       and value[..choice.size] == choice)
 }
 
+// A block is at level 1, its floors are at 2, and so on.
+pub spec fn level(category: Category, choice: [u8]) -> Int {
+  if category is :location { 1 + choice.count(byte => byte == '/') } else { 1 }
+}
+
 // Whether choosing `choice` in its category shows a defect, going by the defect's own fields.
 pub spec fn is_under(defect: Defect, category: Category, choice: [u8]) -> Bool {
   match category {
@@ -92,6 +97,7 @@ pub spec fn is_under(defect: Defect, category: Category, choice: [u8]) -> Bool {
 // nest, so the slash in a contractor such as "Ravi s/o Muthu" is part of the name.
 pub fn Category.lineage(self, value: Str) -> List<Str> {
   claim every choice: Text { result.has(choice) == takes_in(self, choice, value) }
+  claim result.size == level(self, value)
 
   var choices = List<Str>()
   if self is :location {
