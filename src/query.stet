@@ -4,9 +4,8 @@ import json { Json }
 import ./choices { Choice }
 import ./defect { Category, Defect }
 import ./index { Index }
-import ./names { Names }
 import ./planner { Plan }
-import ./search { Filter }
+import ./selection
 
 pub type Positive = Int where it >= 1, "has to be at least 1"
 
@@ -48,15 +47,6 @@ fn Query.selected(self, category: Category) -> Set<Text> {
   Set.of(typed.map(value => category.clean(value)))
 }
 
-// A name that no defect has still makes a filter, though it lets nothing through.
-fn filter_for(selected: Set<Text>, names: Names) -> Filter {
-  if selected.is_empty() {
-    :everything
-  } else {
-    :any_of(selected.filter_map(name => names.find(name)))
-  }
-}
-
 // Pages count from 1, and any past the last is empty.
 fn page_of(slots: [Size], page: Positive, page_size: Positive) -> [Size] {
   claim result.size == max(0, min(page_size, slots.size - (page - 1) * page_size))
@@ -68,7 +58,7 @@ fn page_of(slots: [Size], page: Positive, page_size: Positive) -> [Size] {
 
 pub fn Query.answer(self, index: Index) -> Answer {
   selected = Category.all.map(category => @selected(category))
-  filters = List.filled_by(Category.all.size, own => filter_for(selected[own], index.names[own]))
+  filters = selection.filters_for(selected, index)
   slot_count = index.register.slots.size
   plan = @plan else planner.choose(planner.selected_entries(index.facets, filters), slot_count)
   var found = plan.run(index.facets, filters, slot_count)

@@ -1,0 +1,137 @@
+// What a user's choices should show, going only by the defects' own fields, and why a search of the
+// facets gives just that. `selected` has the chosen names for each of `Category.all`.
+import ./ascending { ascends }
+import ./choices { count_beside }
+import ./defect { Category, Defect, is_under }
+import ./facet { Facet }
+import ./index { Index, is_slot_filed, is_tagged }
+import ./names { Names }
+import ./search { Filter, has_right_counts, is_credited, passes, passes_all, passes_others }
+
+// A defect needs any one of a category's choices, unless there are none.
+spec fn lets_through(chosen: Set<Text>, category: Category, found: Defect) -> Bool {
+  chosen.is_empty() or any name in chosen { is_under(found, category, name) }
+}
+
+pub spec fn shows(selected: [Set<Text>], entry: Defect?) -> Bool {
+  entry is some(found) and every own in 0..min(selected.size, Category.all.size) {
+    lets_through(selected[own], Category.all[own], found)
+  }
+}
+
+// The same, with `name` as the only choice in the category numbered `own`.
+pub spec fn would_show(selected: [Set<Text>], own: Int, name: [u8], entry: Defect?) -> Bool {
+  entry is some(found) and every at in 0..min(selected.size, Category.all.size) {
+    if at == own {
+      is_under(found, Category.all[at], name)
+    } else {
+      lets_through(selected[at], Category.all[at], found)
+    }
+  }
+}
+
+// Each filter lets through the same defects as the names that it was made from.
+pub spec fn stand_for(filters: [Filter], selected: [Set<Text>], index: Index) -> Bool {
+  filters.size == selected.size == Category.all.size
+    and every own in 0..filters.size, slot in 0..index.register.slots.size {
+      if index.register.slots[slot] is some(found) {
+        passes(index.facets[own], filters[own], slot)
+          == lets_through(selected[own], Category.all[own], found)
+      }
+    }
+}
+
+pub fn filters_for(selected: [Set<Text>], index: Index) -> List<Filter> {
+  proved require selected.size == Category.all.size
+  claim result.size == Category.all.size
+  claim if index.is_filed() { stand_for(result, selected, index) }
+
+  List.filled_by(Category.all.size, own => filter_for(selected[own], index.names[own]))
+}
+
+// A name that no defect has still makes a filter, though it lets nothing through.
+fn filter_for(chosen: Set<Text>, names: Names) -> Filter {
+  claim every facet: Facet, slot: Size {
+    passes(facet, result, slot)
+      == (chosen.is_empty() or any name in chosen { is_tagged(facet, names, slot, name) })
+  }
+
+  if chosen.is_empty() { :everything } else { :any_of(chosen.filter_map(name => names.find(name))) }
+}
+
+pub proof fn matches_are_shown(
+  matches: [Size],
+  filters: [Filter],
+  selected: [Set<Text>],
+  index: Index,
+) {
+  require stand_for(filters, selected, index), ascends(matches)
+  require every slot: Size {
+    matches.has(slot)
+      == (slot < index.register.slots.size
+        and index.register.slots[slot] is not none
+        and passes_all(index.facets, filters, slot))
+  }
+
+  claim are_at(
+    index.register.slots.filter(entry => shows(selected, entry)),
+    matches,
+    index.register.slots,
+  )
+
+  picking_is_filtering(matches, index.register.slots, selected)
+}
+
+pub spec fn are_at(picked: [Defect?], matches: [Size], slots: [Defect?]) -> Bool {
+  picked.size == matches.size
+    and every at, slot in matches { slot < slots.size and picked[at] == slots[slot] }
+}
+
+proof fn picking_is_filtering(matches: [Size], slots: [Defect?], selected: [Set<Text>]) {
+  require ascends(matches), every slot in matches { slot < slots.size }
+  require every slot, entry in slots {
+    shows(selected, entry) == any item in matches { item == slot }
+  }
+
+  decreases slots.size
+  claim are_at(slots.filter(entry => shows(selected, entry)), matches, slots)
+
+  if slots.size > 0 {
+    last = slots.size - 1
+    if matches.last() == last {
+      picking_is_filtering(matches[..matches.size - 1], slots[..last], selected)
+    } else {
+      picking_is_filtering(matches, slots[..last], selected)
+    }
+  }
+}
+
+pub proof fn count_is_what_would_show(
+  counts: [List<Int>],
+  filters: [Filter],
+  selected: [Set<Text>],
+  index: Index,
+  own: Size,
+  name: Text,
+) {
+  require index.is_filed(), stand_for(filters, selected, index), own < Category.all.size
+  require has_right_counts(counts, index.facets, filters, index.register.slots.size)
+  claim count_beside(name, index.names[own], counts[own])
+    == index.register.slots.count(entry => would_show(selected, own, name, entry))
+
+  slots = index.register.slots
+  prove every slot, entry in slots {
+    would_show(selected, own, name, entry)
+      == (is_tagged(index.facets[own], index.names[own], slot, name)
+        and passes_others(index.facets, filters, own, slot))
+  }
+
+  if index.names[own].list.find_where(listed => listed == name) is some(choice) {
+    prove every slot, entry in slots {
+      would_show(selected, own, name, entry)
+        == is_credited(index.facets, filters, own, choice, slot)
+    }
+  } else {
+    prove every entry in slots { not would_show(selected, own, name, entry) }
+  }
+}
