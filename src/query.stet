@@ -1,11 +1,11 @@
 // Answers a query in names: a page of defects, and the choices in each category with their counts.
 import cli
 import json { Json }
-import ./choices { Choice }
+import ./choices { Choice, count_beside, has_no_repeat, is_due, is_listed }
 import ./defect { Category, Defect }
 import ./index { Index }
 import ./planner { Plan }
-import ./selection
+import ./selection { are_at, count_for, shown_by }
 
 pub type Positive = Int where it >= 1, "has to be at least 1"
 
@@ -36,14 +36,26 @@ pub data Answer {
 
 pub Answer is Json
 
-fn Query.selected(self, category: Category) -> Set<Text> {
-  typed = match category {
+// Returns the chosen names for each of `Category.all`.
+fn Query.selected(self) -> List<Set<Text>> {
+  // Each option filters its own category.
+  claim if succeeds {
+    result.size == Category.all.size
+      and result[Int(Category.trade)] == cleaned(:trade, @trade)
+      and result[Int(Category.status)] == cleaned(:status, @status)
+      and result[Int(Category.contractor)] == cleaned(:contractor, @contractor)
+      and result[Int(Category.location)] == cleaned(:location, @location)
+  }
+
+  Category.all.map(category => cleaned(category, match category {
     :trade => @trade
     :status => @status
     :contractor => @contractor
     :location => @location
-  }
+  }))
+}
 
+fn cleaned(category: Category, typed: [Text]) -> Set<Text> {
   Set.of(typed.map(value => category.clean(value)))
 }
 
@@ -56,8 +68,58 @@ fn page_of(slots: [Size], page: Positive, page_size: Positive) -> [Size] {
   slots[(page - 1) * page_size..].first_items(page_size)
 }
 
+// `shown` is all the defects that pass the filters, in order.
+spec fn Query.has_right_page(self, answer: Answer, shown: [Defect?]) -> Bool {
+  skipped = (@page - 1) * @page_size
+  answer.total == shown.size
+    and answer.page == @page
+    and (answer.pages - 1) * @page_size < shown.size <= answer.pages * @page_size
+    and answer.defects.size == max(0, min(@page_size, shown.size - skipped))
+    and every at, found in answer.defects { shown[skipped + at] == found }
+}
+
+spec fn Query.has_right_choices(
+  self,
+  listed: [Choice],
+  selected: [Set<Text>],
+  own: Int,
+  slots: [Defect?],
+) -> Bool {
+  0 <= own < min(selected.size, Category.all.size)
+    and has_no_repeat(listed)
+    and (every choice in listed {
+      choice.count == count_for(selected, own, choice.value, slots)
+        and choice.is_selected == selected[own].has(choice.value)
+    })
+    and every name: Text {
+      is_listed(listed, name) == is_due(
+        Category.all[own],
+        name,
+        count_for(selected, own, name, slots),
+        selected[own],
+        @depth,
+      )
+    }
+}
+
 pub fn Query.answer(self, index: Index) -> Answer {
-  selected = Category.all.map(category => @selected(category))
+  // It refuses only a name that can't be cleaned.
+  claim succeeds == (@selected() succeeds)
+
+  // The page and the totals are those of the defects whose own fields pass the filters.
+  claim if succeeds and index.is_filed() {
+    @has_right_page(result, shown_by(@selected(), index.register.slots))
+  }
+
+  // Each category lists the right choices, each with the number of defects that it would show.
+  claim if succeeds and index.is_filed() {
+    result.counts.size == Category.all.size and every own, counts in result.counts {
+      counts.category == Category.all[own]
+        and @has_right_choices(counts.choices, @selected(), own, index.register.slots)
+    }
+  }
+
+  selected = @selected()
   filters = selection.filters_for(selected, index)
   slot_count = index.register.slots.size
   plan = @plan else planner.choose(planner.selected_entries(index.facets, filters), slot_count)
@@ -65,6 +127,20 @@ pub fn Query.answer(self, index: Index) -> Answer {
 
   // A removed defect's slot has no tags. So it's in no count, but it matches if there's no filter.
   found.slots.retain(slot => index.register.slots[slot] is not none)
+  prove if index.is_filed() {
+    are_at(shown_by(selected, index.register.slots), found.slots, index.register.slots)
+  } by {
+    selection.matches_are_shown(found.slots, filters, selected, index)
+  }
+
+  prove every own in 0..Category.all.size, name: Text {
+    if index.is_filed() {
+      count_beside(name, index.names[own], found.counts[own])
+        == count_for(selected, own, name, index.register.slots)
+    }
+  } by {
+    selection.count_is_what_would_show(found.counts, filters, selected, index, own, name)
+  }
 
   Answer {
     total: found.slots.size,
@@ -72,18 +148,10 @@ pub fn Query.answer(self, index: Index) -> Answer {
     pages: found.slots.size.ceil_div(@page_size),
     defects: page_of(found.slots, @page, @page_size)
       .map(slot => index.register.slots[slot] else panic("the gaps were dropped")),
-    counts: Category.all.map(category => {
-      own = Int(category)
-      Counts {
-        category,
-        choices: choices.visible(
-          category,
-          index.names[own],
-          found.counts[own],
-          selected[own],
-          @depth,
-        ),
-      }
+    counts: List.filled_by(Category.all.size, own => {
+      category = Category.all[own]
+      listed = choices.visible(category, index.names[own], found.counts[own], selected[own], @depth)
+      Counts { category, choices: listed }
     }),
     plan,
   }

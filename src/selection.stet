@@ -30,6 +30,14 @@ pub spec fn would_show(selected: [Set<Text>], own: Int, name: [u8], entry: Defec
   }
 }
 
+pub spec fn shown_by(selected: [Set<Text>], slots: [Defect?]) -> [Defect?] {
+  slots.filter(entry => shows(selected, entry))
+}
+
+pub spec fn count_for(selected: [Set<Text>], own: Int, name: [u8], slots: [Defect?]) -> Int {
+  slots.count(entry => would_show(selected, own, name, entry))
+}
+
 // Each filter lets through the same defects as the names that it was made from.
 pub spec fn stand_for(filters: [Filter], selected: [Set<Text>], index: Index) -> Bool {
   filters.size == selected.size == Category.all.size
@@ -73,11 +81,7 @@ pub proof fn matches_are_shown(
         and passes_all(index.facets, filters, slot))
   }
 
-  claim are_at(
-    index.register.slots.filter(entry => shows(selected, entry)),
-    matches,
-    index.register.slots,
-  )
+  claim are_at(shown_by(selected, index.register.slots), matches, index.register.slots)
 
   picking_is_filtering(matches, index.register.slots, selected)
 }
@@ -117,7 +121,7 @@ pub proof fn count_is_what_would_show(
   require index.is_filed(), stand_for(filters, selected, index), own < Category.all.size
   require has_right_counts(counts, index.facets, filters, index.register.slots.size)
   claim count_beside(name, index.names[own], counts[own])
-    == index.register.slots.count(entry => would_show(selected, own, name, entry))
+    == count_for(selected, own, name, index.register.slots)
 
   slots = index.register.slots
   prove every slot, entry in slots {
