@@ -5,7 +5,7 @@ import ./choices { Choice, count_beside, has_no_repeat, is_due, is_listed }
 import ./defect { Category, Defect }
 import ./index { Index }
 import ./planner { Plan }
-import ./selection { are_at, count_for, shown_by }
+import ./selection { are_at, count_for, picks, shown_by }
 
 pub type Positive = Int where it >= 1, "has to be at least 1"
 
@@ -56,6 +56,13 @@ fn Query.selected(self) -> List<Set<Text>> {
 }
 
 fn cleaned(category: Category, typed: [Text]) -> Set<Text> {
+  claim succeeds == every value in typed { category.clean(value) succeeds }
+  claim if succeeds {
+    every name: Text {
+      result.has(name) == any value in typed { category.clean(value) == name }
+    }
+  }
+
   Set.of(typed.map(value => category.clean(value)))
 }
 
@@ -154,5 +161,23 @@ pub fn Query.answer(self, index: Index) -> Answer {
       Counts { category, choices: listed }
     }),
     plan,
+  }
+}
+
+// A count never misleads: someone who picks a listed choice in place of that category's others gets
+// just as many defects as the number beside it, whatever page, depth and plan they then ask for.
+pub proof fn count_comes_true(index: Index, query: Query, next: Query, own: Size, choice: Choice) {
+  require index.is_filed(), own < Category.all.size
+  claim if query.answer(index) returns first and next.answer(index) returns second {
+    if first.counts[own].choices.has(choice)
+        and picks(query.selected(), own, choice.value, next.selected()) {
+      second.total == choice.count
+    }
+  }
+
+  if query.selected() returns before
+      and next.selected() returns after
+      and picks(before, own, choice.value, after) {
+    selection.picking_shows_the_count(before, own, choice.value, after, index.register.slots)
   }
 }

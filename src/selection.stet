@@ -38,6 +38,30 @@ pub spec fn count_for(selected: [Set<Text>], own: Int, name: [u8], slots: [Defec
   slots.count(entry => would_show(selected, own, name, entry))
 }
 
+// `next` has `name` alone in the category numbered `own`, and keeps the other choices.
+pub spec fn picks(selected: [Set<Text>], own: Int, name: Text, next: [Set<Text>]) -> Bool {
+  next.size == selected.size and every at, chosen in next {
+    if at == own {
+      chosen.has(name) and every other in chosen { other == name }
+    } else {
+      chosen == selected[at]
+    }
+  }
+}
+
+pub proof fn picking_shows_the_count(
+  selected: [Set<Text>],
+  own: Size,
+  name: Text,
+  next: [Set<Text>],
+  slots: [Defect?],
+) {
+  require picks(selected, own, name, next)
+  claim shown_by(next, slots).size == count_for(selected, own, name, slots)
+
+  prove every entry in slots { shows(next, entry) == would_show(selected, own, name, entry) }
+}
+
 // Each filter lets through the same defects as the names that it was made from.
 pub spec fn stand_for(filters: [Filter], selected: [Set<Text>], index: Index) -> Bool {
   filters.size == selected.size == Category.all.size
