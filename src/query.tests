@@ -28,14 +28,15 @@ fn every_value(category: Category) -> List<Text> {
   }
 }
 
-fn Selection.counts(self, all: [Sample], category: Category) -> Counts {
+fn Selection.counts(self, all: [Sample], category: Category, depth: Int?) -> Counts {
   selected = @values[Int(category)]
   var listed = List<Choice>()
   for value in every_value(category) {
     var alone = copy self
     alone.values[Int(category)] = [value]
     count = alone.results(all).size
-    if count > 0 or selected.any(path => "{path}/".starts_with("{value}/")) {
+    is_in_reach = depth is not some(most) or value.split('/').count() <= most
+    if (count > 0 and is_in_reach) or selected.any(path => "{path}/".starts_with("{value}/")) {
       listed.push(Choice { value, count, is_selected: selected.has(value) })
     }
   }
@@ -53,6 +54,7 @@ test "an answer is the model's, after any edits and under any plan" (
   places: [Place?; 2],
   plan: Plan?,
   page_size: Short,
+  depth: Short?,
 ) {
   var index = Index.new()
   for step in steps { index.apply(step.change()) }
@@ -62,6 +64,7 @@ test "an answer is the model's, after any edits and under any plan" (
     contractor: if contractor is some(known) { [known.name] } else { [] },
     location: places.filter_map(place => place.map(known => Text(known.path))),
     page_size,
+    depth: depth.map(levels => Positive(levels)),
     plan,
   }
 
@@ -70,7 +73,9 @@ test "an answer is the model's, after any edits and under any plan" (
   expected = model.results(all).map(sample => sample.defect())
   first = query.answer(index)
   expect first.total == expected.size
-  expect first.counts == Category.all.map(category => model.counts(all, category))
+  expect first.counts == Category.all.map(category => model.counts(all, category, query.depth))
+  expect Query { ..query, depth: none }.answer(index).counts
+    == Category.all.map(category => model.counts(all, category, none))
 
   var paged = List<Defect>()
   for page in 1..=first.pages {

@@ -129,6 +129,16 @@ test "a file that's cut short inside its snapshot is damaged" {
   }
 }
 
+test "contents that make no sense are damage, even with good checksums" {
+  log_offset = create_with_snapshot()
+  unfit = bytes.encode(Snapshot { defects: [], facets: [] })
+  offset = each(snapshot_offset, log_offset)
+  payload = each(unfit, [0xff])
+  forged = frames.frame(Place { salt: open("site").end.salt, offset }, payload)
+  Fs.files[file] = Fs.files[file][..offset] + forged
+  expect open("site") fails Problem.damaged(offset)
+}
+
 test "a store is made once, and only on request" {
   expect open("site") fails Problem.no_store
   expect put("D1") fails Problem.no_store
