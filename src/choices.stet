@@ -64,14 +64,25 @@ pub fn visible(
 
   claim has_no_repeat(result)
 
-  var values = due_names(category, names, counts, selected, depth).keys()
-  values.sort_by(value => order_key(category, value))
-  prove every kept in selected { values.has(kept) }
-  values.map(value => Choice {
+  values = in_order(category, due_names(category, names, counts, selected, depth))
+  listed = values.map(value => Choice {
     value,
     count: count_of(value, names, counts),
     is_selected: selected.has(value),
   })
+
+  // Each name is found at its own position.
+  prove every at, value in values { listed[at].value == value and is_listed(listed, value) }
+  listed
+}
+
+fn in_order(category: Category, shown: Set<Text>) -> List<Text> {
+  claim every name: Text { result.has(name) == shown.has(name) }
+  claim every i in 0..result.size, j in 0..result.size { i == j or result[i] != result[j] }
+
+  var values = shown.keys()
+  values.sort_by(value => order_key(category, value))
+  values
 }
 
 fn due_names(

@@ -94,14 +94,7 @@ pub fn Index.rebuilt(take self, take changes: List<Edit>) -> Index {
 
   Index { register, .. } = take self
   var edited = register
-  for done, change in take changes {
-    invariant every found: Defect {
-      edited.holds(found)
-        == is_left_by_all((old changes)[..done], found, (old @register).holds(found))
-    }
-
-    edited.apply(change)
-  }
+  for change in take changes { edited.apply(change) }
 
   Index.of(edited.into_defects())
 }
@@ -113,7 +106,6 @@ fn Index.of(take defects: List<Defect>) -> Index {
 
   var fresh = Index.new()
   for done, added in take defects {
-    invariant fresh.is_filed()
     invariant every found: Defect {
       fresh.register.holds(found) == (old defects)[..done].has(found)
     }
@@ -149,13 +141,18 @@ fn Index.has_right_tags(self, slot: Size) -> Bool {
 
   for own, category in Category.all {
     tagged = tag_names(@facets[own], @names[own], slot)
-    wanted = Set.of(choices_of(@register.slots[slot], category))
-    prove (tagged == wanted)
-      == is_slot_filed(@facets[own], @names[own], category, slot, @register.slots[slot])
-    if tagged != wanted { return false }
+    if not are_choices_of(tagged, @register.slots[slot], category) { return false }
   }
 
   true
+}
+
+fn are_choices_of(tagged: Set<Str>, entry: Defect?, category: Category) -> Bool {
+  claim result == every name: Text {
+    tagged.has(name) == (entry is some(found) and is_under(found, category, name))
+  }
+
+  tagged == Set.of(choices_of(entry, category))
 }
 
 fn tag_names(facet: Facet, numbered: Names, slot: Size) -> Set<Str> {
@@ -210,10 +207,6 @@ pub fn Index.restore(take snapshot: Snapshot) -> Index? {
     invariant all_names.size == facets.size == done
     invariant every own, earlier in (old snapshot).facets[..done] {
       earlier.names == all_names[own].list and earlier.lists == facets[own].lists
-    }
-
-    invariant every own, facet in facets {
-      facet.lists.size == all_names[own].list.size and facet.tags.size == register.slots.size
     }
 
     if saved.names.size != saved.lists.size { return none }

@@ -13,8 +13,6 @@ pub fn Names.of(list: [Text]) -> Names? {
 
   var names = Names.new()
   for number, name in list {
-    invariant names.list == list[..number]
-
     if names.add(name) != number { return none }
   }
 
@@ -49,9 +47,6 @@ pub fn Names.add_all(edit self, names: [Str]) -> List<Size> {
   var numbers = List<Size>()
   for done, name in names {
     invariant numbers.size == done
-    invariant every at, number in numbers { number < @list.size and @list[number] == names[at] }
-    invariant (old @list).is_prefix_of(@list)
-    invariant @list.size == old @list.size or any number in numbers { number == @list.size - 1 }
 
     numbers.push(@add(name))
   }

@@ -160,6 +160,7 @@ pub proof fn count_is_what_would_show(
         == is_credited(index.facets, filters, own, choice, slot)
     }
   } else {
+    // No defect is under a name that has no number.
     prove every entry in slots { not would_show(selected, own, name, entry) }
   }
 }
