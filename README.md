@@ -50,7 +50,7 @@ D1 is in two rooms, and counts once for L2. Glazing stays in the list because it
     echo '{"status":["Open"],"page_size":5}' | facets tmp/site session
 
 - `import` adds defects, and replaces those whose ids are there already. It needs the six columns of examples/defects.csv, with semicolons between locations.
-- `session` is for a screen or another program. It keeps the store in memory, and answers each line with a line of JSON, as of the latest edit by any run. A query's fields are named like `query`'s options.
+- `session` is for a screen or another program. It keeps the store in memory, and answers each line with a line of JSON, as of the latest edit by any run. A query's fields are named like `query`'s options. It doesn't notice damage to a snapshot that it has already loaded, so run `check` for that.
 - `check` compares the stored lists with the defects, and `compact` rebuilds them.
 - `--help` after a command lists its options.
 
@@ -69,22 +69,37 @@ The store is one file: a snapshot of the defects and their lists, and then a che
 
 ## What's proved, and what's tested
 
-Proved, for the engine, which knows defects and choices by number:
+The lists are *right* when each defect is on those of its own trade, status, contractor and locations, and of every place that holds one of those, and on no others. A removed defect is on none.
 
-- Both plans find exactly the defects that pass the filters, in order and once each.
-- Under both plans, each count equals the number of results with that choice alone in its category and the other filters kept.
-- After any edit or load, a defect is on a choice's list exactly when it's tagged with that choice, and is never on it twice.
+Proved of an answer, under either plan, if the lists are right:
 
-Also proved:
+- The total, the number of pages and the page itself are those of the defects whose own fields pass the filters, in the store's order and once each. A removed defect is never among them.
+- Each count is the number of defects that its choice would show alone in its category, with the other filters kept. So a defect counts once for a floor, and picking a choice gives a total that equals its count.
+- A category lists exactly its selected choices, the places that hold them, and each choice within `--depth` that would show a defect. Each is there once, and just the selected ones are marked.
+- The engine refuses a query only if it refuses one of its names.
 
-- A selected choice is always in its category's list of choices, marked as selected.
-- A page is the right stretch of the matches.
-- An append to the log succeeds only after it has been written and then synced.
+These proofs run from a parsed query to the answer that's handed over to be printed. They take whatever the trimming and checking of a name gives.
+
+Proved of the defects and lists in memory:
+
+- An edit adds, replaces or removes just the defect that it names. A rebuild loses none, and brings none back.
+- The lists start right, and every edit keeps them so, including those that are replayed from the log. A rebuild makes them right, whatever they were. No list has a defect twice.
+- The comparison that `check` makes finds a fault exactly when the lists aren't right.
+- A snapshot is made only from right lists. If it's restored, it gives the same defects and lists.
+
+Proved of saving:
+
+- `add`, `amend`, `remove` and `import` succeed only after the log has been written and then synced, or a new snapshot has replaced the file by a durable save. The proof takes it on trust that Stet's durable save is one.
+- Whichever way is taken, it's given all of the edits that are being committed. No command has a third way to write a file.
 
 Only tested:
 
-- Going from names to numbers and back, including tagging a defect with the places that hold its rooms, and leaving removed defects out of the page. Whole answers are compared with a model that runs a search for each choice, on generated edits and on 37,000 defects.
-- That a confirmed edit survives, and an interrupted one is whole or absent. The tests simulate a kill, a power cut and a failing disk at each file operation, run commands side by side, and kill real processes.
-- Reading CSV, the output, the order of choices and the choice of plan.
+- The file's bytes: that what's written holds those edits, and that a load accepts it and reads the same back. A load trusts saved lists whose checksums are good, and only `check` compares them with the defects.
+- That a confirmed edit survives, and an interrupted one is whole or absent. The tests simulate a kill, a power cut and a failing disk at each file operation, for an append, a large import, the edit that overfills the log and the first edit after a crash. They also run commands side by side, and kill real processes.
+- What damage does to a command and to an open session (NOTES.md, rule 7), by changing each byte of a small store in turn, and that a session follows other runs' edits.
+- Turning a command line, JSON or CSV into a query or edits, and trimming and checking names.
+- That the store's order is the one in which defects were added, the order of choices, the choice of plan and the output.
 
-Checked on every load: the file's checksums, and that each list is in order and names only defects that exist.
+Whole answers are also compared with a model that runs a search for each choice, on generated edits and on 37,000 defects.
+
+Checked on every load: the file's checksums, that no id is there twice, nor a name in its category, and that each list is in order and names only defects that exist. Nothing proves that the program never panics.
