@@ -1,5 +1,5 @@
 #!/usr/bin/env python3
-"""Edits a store while a crowd of other runs keeps reading it."""
+"""Edits a store while a crowd of other runs keeps reading it, by each command that only reads."""
 import os
 import subprocess
 import threading
@@ -17,7 +17,7 @@ def run(*arguments, **options):
 
 def repeat(arguments, is_done):
     while not is_done.is_set():
-        run(*arguments)
+        run(*arguments, input=b"{}\n")
 
 
 def edit_beside(arguments):
@@ -37,4 +37,5 @@ def edit_beside(arguments):
 rows = "".join(f"D{n},,Trade {n % 12},Open,,Blk {n % 7}/L{n % 20}/Bath\n" for n in range(30_000))
 run("init")
 run("import", "-", input="id,description,trade,status,contractor,locations\n" + rows, text=True)
-edit_beside(["query"])
+for reading in [["query"], ["show", "D1"], ["check"], ["session"]]:
+    edit_beside(reading)
