@@ -32,6 +32,6 @@ The spec leaves these open. Each has the answer that the program uses today.
 - `amend --location` replaces all of a defect's locations.
 - An import is refused whole if a row is wrong or an id is on two rows. It ignores blank rows, extra columns and the case of headings.
 - Only `init` makes a store, so a mistyped folder is an error.
-- Commands on one store take turns, and wait for each other. A session holds nobody up between its queries.
+- Commands on one store take turns, in no set order. An edit holds the others up until it's done. A query holds an edit up only while it reads the file's bytes, and a session holds nobody up between its queries.
 - A command that ends with a disk error, or is killed, may still have made its whole edit.
 - What was removed or replaced stays in the file until the next snapshot, which `compact` makes at once.

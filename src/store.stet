@@ -55,23 +55,28 @@ pub fn create(folder: Path) {
   save(folder, Index.new())
 }
 
-pub fn open(folder: Path) -> Store {
+pub fn open(folder: Path) -> Store { decode(read_in_turn(folder)) }
+
+// Shared locks that keep overlapping never let a writer in. So a reader holds one only while it
+// copies bytes, here and in `unread_log`, and makes sense of them afterward.
+fn read_in_turn(folder: Path) -> List<u8> {
   _lock = lock(folder, shared: true)
-  load(folder)
+  read_file(folder)
 }
 
-// Catches up with other runs. That only takes the log, unless there's a new snapshot, or the file
-// no longer has what was replayed, as when a backup has been put back.
+// Catches up with other runs.
 pub fn Store.refresh(edit self, folder: Path) {
+  if @unread_log(folder) is some(rest) { @replay(rest) } else { self = open(folder) }
+}
+
+// Returns the file from `end` on. Returns none if there's a new snapshot, or the file no longer has
+// what was replayed, as when a backup has been put back.
+fn Store.unread_log(self, folder: Path) -> List<u8>? {
   _lock = lock(folder, shared: true)
   file = io.open(file_in(folder))
+  if file.read_exact(0, snapshot_offset) != file_header(@end.salt) { return none }
   log = file.reader(at: @end.offset - @log.size).read_all()
-  is_same_snapshot = file.read_exact(0, snapshot_offset) == file_header(@end.salt)
-  if is_same_snapshot and log.strip_prefix(@log) is some(rest) {
-    @replay(rest)
-  } else {
-    self = load(folder)
-  }
+  copy try log.strip_prefix(@log)
 }
 
 // Makes the edits that `decide` returns, all or none. No other run changes the store in between.
@@ -128,11 +133,14 @@ fn lock(folder: Path, shared: Bool) -> io.Lock {
   }
 }
 
-fn load(folder: Path) -> Store {
-  contents = io.read(file_in(folder)) catch io.Error { reason: :missing, .. } {
-    fail Problem.no_store
-  }
+// This is for a writer, which has the lock already.
+fn load(folder: Path) -> Store { decode(read_file(folder)) }
 
+fn read_file(folder: Path) -> List<u8> {
+  io.read(file_in(folder)) catch io.Error { reason: :missing, .. } { fail Problem.no_store }
+}
+
+fn decode(contents: [u8]) -> Store {
   salt = contents.strip_prefix(magic)?.le64(0) else fail Problem.damaged(0)
   start = Place { salt, offset: snapshot_offset }
   payload = frames.first(start, contents[snapshot_offset..]) else fail Problem.damaged(magic.size)
