@@ -151,6 +151,21 @@ test "an import adds and replaces defects, or does nothing if a row is wrong" wi
   })
 }
 
+test "a location that's absurdly deep is refused, wherever it's given" with scenarios {
+  with_site(() => {
+    before = output("query")
+    path = "a/".repeat(2000) + "a"
+    reason = "the location can't be more than 32 levels deep"
+    expect run_command("site import -", input: walk_csv + "\nD5,,Paint,Open,,{path}")
+      == refusal(1, "nothing was imported: line 4: {reason}")
+    for command in ["add D5 --trade Paint --status Open", "amend D1", "query"] {
+      expect run_command("site {command} --location {path}") == refusal(1, reason)
+    }
+
+    expect output("query") == before
+  })
+}
+
 test "JSON has the page, the counts and the plan" with scenarios {
   with_site(() => {
     paint = `{"id":"D2","description":"","trade":"Paint","status":"Open","contractor":null,`
