@@ -5,6 +5,10 @@ import unicode
 
 pub type Category = trade | status | contractor | location
 
+// Each place in a path is kept under its full name, so a path can take this many times its own
+// size. The spec has no limit, but without one a single row could leave a store too large to load.
+const max_levels = 32
+
 // A defect as someone typed it. A blank contractor means that there's none yet.
 pub data Draft {
   id: Text,
@@ -65,6 +69,8 @@ pub fn clean_id(typed: Str) -> Text { clean_name("id", typed) }
 
 // Returns a value as it's stored. Filters go through this too, so that they match what was saved.
 pub fn Category.clean(self, typed: Str) -> Text {
+  claim if succeeds { level(self, result) <= max_levels }
+
   if self is :location { clean_location(typed) } else { clean_name(@name, typed) }
 }
 
@@ -116,6 +122,10 @@ pub fn Category.own_name(self, value: Str) -> Str {
 }
 
 pub fn Defect.of(draft: Draft) -> Defect {
+  claim if succeeds {
+    every path in result.locations { level(:location, path) <= max_levels }
+  }
+
   id = clean_id(draft.id)
   if draft.locations.is_empty() { fail BadName { field: Category.location.name, flaw: :blank } }
   is_assigned = not unicode.trim(draft.contractor).is_empty()
