@@ -6,6 +6,7 @@ The spec leaves these open. Each has the answer that the program uses today.
 - **Is a choice with no defects listed when it isn't selected?** No, unless it's a location that holds a selected one.
 - **Are "Plumbing" and "plumbing" one trade?** No. Names are compared exactly, apart from spaces at their ends, so a stray spelling shows as a choice of its own.
 - **Can a defect have several trades or contractors?** No. It has one trade, one status, at most one contractor, and one location or more.
+- **How deep can a location nest?** 32 levels. Its cost grows with the square of its depth, so with no limit, one bad row could leave a store too large to load.
 - **Should an open session notice that its snapshot has been damaged on the disk?** No (rule 7). It would have to read the whole store for every query, which is what a session is there to avoid. Any other command reports the damage.
 
 ## Rules that must always hold

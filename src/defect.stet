@@ -38,6 +38,7 @@ pub table Flaw      | message: Str {
   blank_part        | "can't have a blank part between slashes"
   control_character | "can't have a control character"
   semicolon         | "can't have a semicolon, which separates locations"
+  too_deep          | "can't be more than 32 levels deep"
 }
 
 pub data BadName { field: Text, flaw: Flaw }
@@ -57,12 +58,19 @@ fn clean_name(field: Str, typed: Str) -> Text {
 }
 
 fn clean_location(typed: Str) -> Text {
+  claim if succeeds { level(:location, result) <= max_levels }
+
   field = Category.location.name
   path = clean_name(field, typed)
   if path.has(';') { fail BadName { field, flaw: :semicolon } }
   parts = path.split('/').map(part => unicode.trim(part))
   if parts.any(part => part.is_empty()) { fail BadName { field, flaw: :blank_part } }
-  parts.join("/")
+  cleaned = parts.join("/")
+  if cleaned.bytes.count(byte => byte == '/') >= max_levels {
+    fail BadName { field, flaw: :too_deep }
+  }
+
+  cleaned
 }
 
 pub fn clean_id(typed: Str) -> Text { clean_name("id", typed) }

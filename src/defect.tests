@@ -29,6 +29,13 @@ test "a name that couldn't be chosen or shown is refused" {
   expect Category.location.clean(each("/A", "A/", "A/ /B")) fails BadName { flaw: :blank_part, .. }
 }
 
+test "a location can be 32 levels deep, and other names can have any number of slashes" {
+  deepest = "a/".repeat(31) + "a"
+  expect Defect.of(Draft { ..leak(), locations: [deepest] }).choices(:location).size == 32
+  expect Category.location.clean("{deepest}/a") fails BadName { flaw: :too_deep, .. }
+  expect Category.trade.clean("{deepest}/a") == "{deepest}/a"
+}
+
 test "cleaning a clean name changes nothing" (category: Category, typed: Text) {
   name = category.clean(typed) catch _ { return }
   expect category.clean(name) == name
