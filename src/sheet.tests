@@ -13,6 +13,17 @@ test "a spreadsheet's export is read, whatever its columns' order and case" {
   expect found.locations == ["A/L1", "B"] and found.description == "Leaks,\nbadly"
 }
 
+test "a blank row is ignored, even if it's short or comes before the headings" {
+  blank = each("  \n", ",,\n", ",,,,,\n")
+  expect complaint(heading + "D1,,T,S,,A\n" + blank) == "accepted"
+  expect complaint(blank + heading + "D1,,T,S,,A\n") == "accepted"
+}
+
+test "extra columns are ignored, even if they share a heading" {
+  extra = each("Photo,Photo", "Photo,photo", " , ")
+  expect complaint("{extra},{heading}a.jpg,b.jpg,D1,,T,S,,A") == "accepted"
+}
+
 test "a mistake is reported with its line" {
   expect complaint(heading + "D1,,T,S,,A\nD2,,T,,,A") == "line 3: the status can't be blank"
   expect complaint(heading + "D1,,T,S,,;") == "line 2: the location can't be blank"
