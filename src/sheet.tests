@@ -24,6 +24,35 @@ test "extra columns are ignored, even if they share a heading" {
   expect complaint("{extra},{heading}a.jpg,b.jpg,D1,,T,S,,A") == "accepted"
 }
 
+table Extra   | heading: Str {
+  unnamed     | ""
+  spaces      | " "
+  photo       | "Photo"
+  lower_photo | "photo"
+}
+
+// Each extra column and blank row comes with its position, and a blank row with its cells too.
+test "blank rows and extra columns never change what's read" (
+  extras: List<(u8, Extra)>,
+  blanks: List<(u8, List<Bool>)>,
+) {
+  plain = heading + "D1,Leaks,T,S,C,A/L1;B\nD2,,U,V,,C"
+  var rows = csv.rows(plain, ',')
+  for (position, extra) in extras {
+    at = Int(position) % (rows[0].size + 1)
+    for number, edit row in rows {
+      row.insert(at, if number == 0 { extra.heading } else { "x" })
+    }
+  }
+
+  for (position, cells) in blanks {
+    row = cells.map(has_space => Text(if has_space { " " } else { "" }))
+    rows.insert(Int(position) % (rows.size + 1), row)
+  }
+
+  expect read(rows.map(row => row.join(",")).join("\n")) == read(plain)
+}
+
 test "a mistake is reported with its line" {
   expect complaint(heading + "D1,,T,S,,A\nD2,,T,,,A") == "line 3: the status can't be blank"
   expect complaint(heading + "D1,,T,S,,;") == "line 2: the location can't be blank"
