@@ -3,30 +3,51 @@ import csv
 import unicode
 import ./defect { Defect, Draft }
 
-// Every column is required, since a mistyped heading would otherwise blank a field in each defect
-// that the file replaces.
-data Row {
-  id: Text,
-  description: Text,
-  trade: Text,
-  status: Text,
-  contractor: Text,
-  locations: Text,
-}
-
-Row is csv.Csv
-
 pub data BadSheet { message: Text }
 
 pub BadSheet is Shown {
   fn text(self) -> Text { "nothing was imported: {@message}" }
 }
 
-fn Row.draft(self) -> Draft {
-  Row { id, description, trade, status, contractor, locations } = self
-  paths =
-    locations.split(';').filter(path => not unicode.trim(path).is_empty()).map(path => Text(path))
-  Draft { id, description, trade, status, contractor, locations: paths }
+// Where each field is among a row's cells.
+data Layout {
+  id: Size,
+  description: Size,
+  trade: Size,
+  status: Size,
+  contractor: Size,
+  locations: Size,
+}
+
+// Every column is required, since a mistyped heading would otherwise blank a field in each defect
+// that the file replaces.
+fn Layout.of(headings: [Text]) -> Layout {
+  Layout {
+    id: column(headings, "id"),
+    description: column(headings, "description"),
+    trade: column(headings, "trade"),
+    status: column(headings, "status"),
+    contractor: column(headings, "contractor"),
+    locations: column(headings, "locations"),
+  }
+}
+
+fn column(headings: [Text], name: Str) -> Size {
+  at = headings.find(name) else fail BadSheet { message: "there's no column named {name}" }
+  if headings[at + 1..].has(name) { fail BadSheet { message: "two columns are named {name}" } }
+  at
+}
+
+fn Layout.draft(self, cells: [Text]) -> Draft {
+  paths = cells[@locations].split(';').filter(path => not unicode.trim(path).is_empty())
+  Draft {
+    id: cells[@id],
+    description: cells[@description],
+    trade: cells[@trade],
+    status: cells[@status],
+    contractor: cells[@contractor],
+    locations: paths.map(path => Text(path)),
+  }
 }
 
 pub fn read(contents: [u8]) -> List<Defect> {
@@ -40,17 +61,21 @@ pub fn read(contents: [u8]) -> List<Defect> {
 }
 
 fn read_rows(text: Str) -> List<Defect> {
-  var rows = csv.named_reader(text, ','), defects = List<Defect>(), line_by_id = Map<Text, Size>()
-  rows.rename_columns(name => name.trim().lower_ascii())
-  for column in csv.column_names<Row>() {
-    if not rows.names.has(column) {
-      fail BadSheet { message: "there's no column named {column}" }
-    }
+  // A `named_reader` would hold blank rows and extra columns to its own rules.
+  var rows = csv.reader(text, ','), defects = List<Defect>(), line_by_id = Map<Text, Size>()
+  headings = if next_filled(edit rows) {
+    rows.row.map(name => name.trim().lower_ascii())
+  } else {
+    []
   }
 
-  while rows.next() {
-    if rows.row.all(cell => cell.is_blank()) { continue }  // Spreadsheets leave these at the end.
-    found = Defect.of(rows.decode<Row>().draft()) catch e {
+  layout = Layout.of(headings)
+  while next_filled(edit rows) {
+    if rows.row.size != headings.size {
+      fail csv.ParseError { line: rows.line, kind: :wrong_cell_count }
+    }
+
+    found = Defect.of(layout.draft(rows.row)) catch e {
       fail BadSheet { message: "line {rows.line}: {e}" }
     }
 
@@ -63,4 +88,13 @@ fn read_rows(text: Str) -> List<Defect> {
   }
 
   defects
+}
+
+// Moves to the next row that isn't blank, and returns whether there's one.
+fn next_filled(edit rows: csv.Reader) -> Bool {
+  while rows.next() {
+    if not rows.row.all(cell => cell.is_blank()) { return true }
+  }
+
+  false
 }

@@ -59,6 +59,9 @@ test "a mistake is reported with its line" {
   expect complaint(heading + "D1,,T,S,,A\n D1,,T,S,,B") == "line 3: D1 is also on line 2"
   expect complaint(heading + "D1,,T")
     == "a row has a different number of cells than the header, on line 2"
+  expect complaint(heading + "D1,Leaks, badly,T,S,,A")
+    == "a row has a different number of cells than the header, on line 2"
+  expect complaint("Trade," + heading) == "two columns are named trade"
   expect complaint("id,description,trade,status,locations\n")
     == "there's no column named contractor"
   expect complaint("") == "there's no column named id"
