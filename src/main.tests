@@ -97,6 +97,17 @@ test "an amendment changes only the fields that it gives" with scenarios {
   })
 }
 
+test "an edit that gives a field two values is refused, and doesn't drop one" with scenarios {
+  command = each("add D4 --trade Paint --status Open --location A", "amend D1")
+  option = each("--trade", "--status", "--contractor", "--description")
+  with_site(() => {
+    before = output("query")
+    expect run_command("site {command} {option} One {option} Two")
+      == refusal(2, "{option} was given twice (see --help)")
+    expect output("query") == before
+  })
+}
+
 test "defects are removed all or none, and compacting erases them" with scenarios {
   with_site(() => {
     expect run_command("site remove D1 D9") == refusal(1, "there's no defect D9")
