@@ -31,6 +31,7 @@ The spec leaves these open. Each has the answer that the program uses today.
 - Only a location nests at its slashes. It can't have a blank part or a semicolon.
 - An id or a name can't be blank or have a control character. A description can, and a table shows it on one line.
 - `amend --location` replaces all of a defect's locations.
+- An option that takes one value can't be given twice.
 - An import is refused whole if a row is wrong or an id is on two rows. It ignores blank rows, extra columns and the case of headings.
 - Only `init` makes a store, so a mistyped folder is an error.
 - Commands on one store take turns, in no set order. An edit holds the others up until it's done. A query holds an edit up only while it reads the file's bytes, and a session holds nobody up between its queries.

@@ -93,7 +93,7 @@ fn run(options: Options) {
 }
 
 fn main() -> u8 {
-  options = cli.read<Options>("facets") catch e { return cli.report(e) }
+  options = cli.read<Options>("facets", reject_repeats: true) catch e { return cli.report(e) }
   run(options) catch e {
     exit_code: u8 = match e {
       store.Problem(:damaged(_) | :misfiled(_)) => 3
