@@ -8,3 +8,19 @@ set -eu
 grep -qxF '  [x] Closed (0)' out
 "$PROGRAM" site query --status Open --depth 2 > out
 grep -qxF '    [ ] L2 (1)' out
+
+# Output that can't be written is a file that can't be used, whichever command prints it.
+loses_output() {
+  code=0
+  "$PROGRAM" site "$@" > /dev/full 2> err || code=$?
+  [ "$code" = 2 ] || { echo "$1 exited with $code"; exit 1; }
+  grep -qF 'the disk is full' err
+}
+
+if [ -c /dev/full ]; then
+  loses_output query
+  loses_output show D1
+  loses_output check
+  echo '{}' | loses_output session
+  echo id,description,trade,status,contractor,locations | loses_output import -
+fi
