@@ -38,7 +38,7 @@ type Ids = List<Text> where it.size > 0
 Options is cli.Cli { folder as "FOLDER", command as "COMMAND" }
 
 fn import_sheet(folder: Path, contents: [u8]) {
-  claim before Console.print(_) { store.change returned _ }
+  claim before io.write_stdout(_) { store.change returned _ }
 
   defects = sheet.read(contents)
   var replaced = 0
@@ -47,7 +47,7 @@ fn import_sheet(folder: Path, contents: [u8]) {
     defects.map(defect => Edit.put(defect))
   })
 
-  Console.print("{defects.size - replaced} added, {replaced} replaced")
+  io.write_stdout("{defects.size - replaced} added, {replaced} replaced\n")
 }
 
 fn run_query(folder: Path, request: Query, as_json: Bool) {
