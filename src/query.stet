@@ -38,6 +38,12 @@ pub Answer is Json
 
 // Returns the chosen names for each of `Category.all`.
 fn Query.selected(self) -> List<Set<Text>> {
+  claim succeeds
+    == (cleaned(:trade, @trade) succeeds
+      and cleaned(:status, @status) succeeds
+      and cleaned(:contractor, @contractor) succeeds
+      and cleaned(:location, @location) succeeds)
+
   // Each option filters its own category.
   claim if succeeds {
     result.size == Category.all.size
