@@ -77,6 +77,11 @@ fn run(options: Options) {
 
   claim never uses files except [files.read, io.lock, io.make_folders, store.save, store.append]
 
+  // Looking at a store never changes it.
+  claim if options.command is :query(_) | :show(_) | :check | :session {
+    store.save never called and store.append never called
+  }
+
   folder = options.folder.path()
   match options.command {
     :init => store.create(folder)

@@ -49,6 +49,11 @@ fn file_in(folder: Path) -> Path { "{folder}/defects.db" }
 fn file_header(salt: u64) -> List<u8> { concat([magic, salt.le_bytes()]) }
 
 pub fn create(folder: Path) {
+  // It never writes over a store.
+  claim before save(into, _) {
+    last io.exists(path) returned false and path == file_in(into)
+  }
+
   io.make_folders(folder)
   _lock = io.lock("{folder}/")
   if io.exists(file_in(folder)) { fail Problem.already_a_store }
@@ -84,15 +89,27 @@ pub fn change<E>(folder: Path, decide: fn(Register) -> List<Edit> fails E) {
   claim if succeeds { Store.commit returned _ }
 
   _lock = lock(folder, shared: false)
-  var store = load(folder)
-  if not store.is_sealed {
-    // A run was cut short, and what it wrote may read back without being on the disk.
-    save(folder, (take store.index).rebuilt([]))
-    store = load(folder)
-  }
-
+  store = load_to_edit(folder)
   edits = decide(store.index.register)
   store.commit(folder, edits)
+}
+
+fn load_to_edit(folder: Path) -> Store {
+  // Recovering from a crash loses no defect, and brings none back.
+  claim before save(_, saved) {
+    last load returned loaded and have_same_defects(saved, loaded.index)
+  }
+
+  var store = load(folder)
+  if store.is_sealed { return store }
+
+  // A run was cut short, and what it wrote may read back without being on the disk.
+  save(folder, (take store.index).rebuilt([]))
+  load(folder)
+}
+
+spec fn have_same_defects(one: Index, other: Index) -> Bool {
+  every found: Defect { one.register.holds(found) == other.register.holds(found) }
 }
 
 fn Store.commit(take self, folder: Path, take edits: List<Edit>) {
@@ -117,9 +134,7 @@ fn Store.commit(take self, folder: Path, take edits: List<Edit>) {
 pub fn compact(folder: Path) {
   // It loses no defect, and brings none back.
   claim before save(_, saved) {
-    last load returned loaded and every found: Defect {
-      saved.register.holds(found) == loaded.index.register.holds(found)
-    }
+    last load returned loaded and have_same_defects(saved, loaded.index)
   }
 
   _lock = lock(folder, shared: false)
@@ -192,6 +207,13 @@ fn append(folder: Path, end: Place, payload: [u8]) {
   claim if succeeds { io.Appender.sync returned _ }
   claim before io.Appender.sync(_) { io.Appender.add returned _ }
   claim before seal(_, _) { io.Appender.sync returned _ }
+
+  // What's synced is the change's whole frame, just after the earlier ones, which are all kept.
+  claim before io.open_appender(path, _, _, _) { path == file_in(folder) }
+  claim before io.Appender.cut_to(_, size) { size == end.offset }
+  claim before io.Appender.sync(synced) {
+    synced.added == frames.frame(end, payload) and synced.size == end.offset + synced.added.size
+  }
 
   var log = io.open_appender(file_in(folder))
   log.cut_to(end.offset)
