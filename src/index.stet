@@ -66,6 +66,15 @@ pub fn Index.apply(edit self, take change: Edit) {
   }
 }
 
+pub fn Index.apply_all(edit self, take changes: List<Edit>) {
+  claim if (old self).is_filed() { @is_filed() }
+  claim every found: Defect {
+    @register.holds(found) == is_left_by_all(old changes, found, (old @register).holds(found))
+  }
+
+  for change in take changes { @apply(change) }
+}
+
 fn choices_of(entry: Defect?, category: Category) -> List<Str> {
   if entry is some(found) { found.choices(category) } else { [] }
 }

@@ -12,7 +12,7 @@ import io
 import ./defect { Defect }
 import ./frames { Place }
 import ./index { Index, Misfiled, Snapshot }
-import ./register { Edit, Register }
+import ./register { Edit, Register, is_left_by_all }
 
 const magic = "facets1\n"
 const snapshot_offset = magic.size + 8
@@ -167,17 +167,45 @@ fn decode(contents: [u8]) -> Store {
   store
 }
 
+// Whether a defect should be there after the changes that these payloads hold.
+spec fn is_left_by_log(payloads: [[u8]], defect: Defect, was_there: Bool) -> Bool {
+  last = payloads.last() else return was_there
+  bytes.try_decode<List<Edit>>(last) is some(edits)
+    and is_left_by_all(
+      edits,
+      defect,
+      is_left_by_log(payloads[..payloads.size - 1], defect, was_there),
+    )
+}
+
 // Applies the changes in `log`, which is the file from `end` on.
 fn Store.replay(edit self, log: [u8]) {
   claim if (old @index).is_filed() { @index.is_filed() }
 
+  // It makes every edit before the seal, in order, and no others.
+  claim if succeeds and frames.read(old @end, log) returns whole {
+    changes = whole.payloads[
+      ..whole.payloads.find_where(payload => payload.is_empty()) else whole.payloads.size
+    ]
+    every defect: Defect {
+      @index.register.holds(defect)
+        == is_left_by_log(changes, defect, (old @index).register.holds(defect))
+    }
+  }
+
   found = frames.read(@end, log) catch e { fail Problem.damaged(e.offset) }
-  for payload in found.payloads {
+  for done, payload in found.payloads {
+    invariant every earlier in found.payloads[..done] { not earlier.is_empty() }
+    invariant every defect: Defect {
+      @index.register.holds(defect)
+        == is_left_by_log(found.payloads[..done], defect, (old @index).register.holds(defect))
+    }
+
     @is_sealed = payload.is_empty()
     if @is_sealed { return }
     edits = bytes.try_decode<List<Edit>>(payload) else fail Problem.damaged(@end.offset)
     @logged_edits += edits.size
-    for change in take edits { @index.apply(change) }
+    @index.apply_all(edits)
     @log.extend(frames.frame(@end, payload))
     @end = @end.after(payload)
   }
