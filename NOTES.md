@@ -2,6 +2,7 @@
 
 ## Open questions
 The spec leaves these open. Each has the answer that the program uses today.
+- **Should damage to the end of the file be reported?** It isn't (rule 7), and it can lose confirmed edits without a word. If the last 512 bytes are zeroed, about ten short edits are gone, `check` passes, an open session goes back to the older answers, and the next edit writes over what's left. Reporting it needs the log's length to be kept somewhere else too, which changes the file's format.
 - **Do two choices in one category widen or narrow?** They widen: a defect needs any one of them. It has to pass every category that has a choice.
 - **Is a choice with no defects listed when it isn't selected?** No, unless it's a location that holds a selected one.
 - **Are "Plumbing" and "plumbing" one trade?** No. Names are compared exactly, apart from spaces at their ends, so a stray spelling shows as a choice of its own.

@@ -83,6 +83,7 @@ These proofs run from a parsed query to the answer that's handed over to be prin
 Proved of the defects and lists in memory:
 
 - An edit adds, replaces or removes just the defect that it names. A rebuild loses none, and brings none back.
+- Replaying the log makes every edit in its whole records, up to the mark of its end, and no others.
 - The lists start right, and every edit keeps them so, including those that are replayed from the log. A rebuild makes them right, whatever they were. No list has a defect twice.
 - The comparison that `check` makes finds a fault exactly when the lists aren't right.
 - A snapshot is made only from right lists. If it's restored, it gives the same defects and lists.
@@ -90,14 +91,17 @@ Proved of the defects and lists in memory:
 Proved of saving:
 
 - `add`, `amend`, `remove` and `import` succeed only after the log has been written and then synced, or a new snapshot has replaced the file by a durable save. The proof takes it on trust that Stet's durable save is one.
-- Whichever way is taken, it's given all of the edits that are being committed. No command has a third way to write a file.
+- Whichever way is taken, it's given all of the edits that are being committed. An append writes their whole record just after the earlier ones. No command has a third way to write a file.
+- The snapshot that `compact` makes, or that's made on recovering from a crash, has the defects that were just loaded. `init` saves only if it has found no store. `query`, `show`, `check` and `session` never write to a file.
 
 Only tested:
 
-- The file's bytes: that what's written holds those edits, and that a load accepts it and reads the same back. A load trusts saved lists whose checksums are good, and only `check` compares them with the defects.
-- That a confirmed edit survives, and an interrupted one is whole or absent. The tests simulate a kill, a power cut and a failing disk at each file operation, for an append, a large import, the edit that overfills the log and the first edit after a crash. They also run commands side by side, and kill real processes.
+- That the edits which are committed are the ones that the command asked for.
+- The file's bytes: that a load accepts what was written, finds its records and reads the same back. A load trusts saved lists whose checksums are good, and only `check` compares them with the defects.
+- That a confirmed edit survives, and an interrupted one is whole or absent. The tests simulate a kill, a power cut and a failing disk at each file operation, for an append, a large import, the edit that overfills the log and the first edit after a crash. They also kill real processes.
+- That commands take turns, and that a dozen busy readers don't keep an edit out.
 - What damage does to a command and to an open session (NOTES.md, rule 7), by changing each byte of a small store in turn, and that a session follows other runs' edits.
-- Turning a command line, JSON or CSV into a query or edits, and trimming and checking names.
+- Turning a command line, JSON or CSV into a query or edits, and trimming and checking names. Of that, it's only proved that no location of more than 32 levels gets through.
 - That the store's order is the one in which defects were added, the order of choices, the choice of plan and the output.
 
 Whole answers are also compared with a model that runs a search for each choice, on generated edits and on 37,000 defects.
