@@ -147,6 +147,7 @@ pub proof fn count_is_what_would_show(
   claim count_beside(name, index.names[own], counts[own])
     == count_for(selected, own, name, index.register.slots)
 
+  // A defect would show just when it has the name's tag and passes the other filters.
   slots = index.register.slots
   prove every slot, entry in slots {
     would_show(selected, own, name, entry)

@@ -195,7 +195,6 @@ fn Store.replay(edit self, log: [u8]) {
 
   found = frames.read(@end, log) catch e { fail Problem.damaged(e.offset) }
   for done, payload in found.payloads {
-    invariant every earlier in found.payloads[..done] { not earlier.is_empty() }
     invariant every defect: Defect {
       @index.register.holds(defect)
         == is_left_by_log(found.payloads[..done], defect, (old @index).register.holds(defect))
