@@ -139,6 +139,12 @@ test "contents that make no sense are damage, even with good checksums" {
   expect open("site") fails Problem.damaged(offset)
 }
 
+// No file can put a removed defect on a list, so no command can show this message.
+test "a removed defect that's still listed has its own message" {
+  expect "{Problem.misfiled(:removed)}"
+    == "the lists still have a removed defect (compact rebuilds them)"
+}
+
 test "a store is made once, and only on request" {
   expect open("site") fails Problem.no_store
   expect put("D1") fails Problem.no_store
