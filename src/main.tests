@@ -259,6 +259,35 @@ test "a damaged log ends an open session, with no more answers" with scenarios {
   })
 }
 
+test "a store that has lost its last edits is reported by every command" with scenarios {
+  (lost, is_zeroed) = each((512, false), (512, true), (17, false))
+  with_site(() => {
+    for number in 4..=60 {
+      _ = output("add D{number} --trade Tiling --status Open --location 'Blk 1/L2'")
+    }
+
+    answer = output("query --json")
+    process = open_session()
+    var damaged = stored_bytes()
+    damaged.truncate(damaged.size - lost)
+    if is_zeroed { damaged.grow_by(lost, 0) }
+    scenarios.write_file("site/defects.db", damaged)
+
+    report = run_command("site check")
+    expect report.exit_code == 3 and report.stdout == ""
+    expect report.stderr.starts_with("facets: the store is damaged")
+    for action in Action.all { expect run_command(action.arguments) == report }
+    for command in ["show D60", "session"] {
+      expect run_command("site {command}", input: "\{}\n") == report
+    }
+
+    process.type_text("\{}\n")
+    expect process.wait_for_exit(1s) == 3 and process.stdout() == answer
+    expect process.stderr() == report.stderr
+    expect stored_bytes() == damaged
+  })
+}
+
 test "a session reports a wrong query, and goes on" with scenarios {
   with_site(() => {
     outcome = run_command(
