@@ -12,12 +12,15 @@ fn ids() -> List<Text> {
 }
 
 // A none stands for a compaction.
-test "what's opened is what was saved" (changes: List<Step?>) {
+fn create_with(changes: [Step?]) {
   create("site")
   for entry in changes {
     if entry is some(step) { change("site", _ => [step.change()]) } else { compact("site") }
   }
+}
 
+test "what's opened is what was saved" (changes: List<Step?>) {
+  create_with(changes)
   index = open("site").index
   expect index.misfiled() is none
   expect index.register.into_defects()
@@ -76,6 +79,55 @@ test "damage to the seal, or bytes after it, loses nothing" {
     expect ids() == ["D1"]
     put("D2")
     expect ids() == ["D1", "D2"]
+  }
+}
+
+// Puts these bytes in the file's place. Nothing may answer from them, or write over them.
+fn expect_damaged(broken: [u8]) {
+  Fs.files[file] = broken
+  expect open("site") fails Problem.damaged(_)
+  expect put("D9") fails Problem.damaged(_)
+  expect compact("site") fails Problem.damaged(_)
+  expect Fs.files[file] == broken
+}
+
+type History = List<Step?> where it.size <= 4
+
+test "losing any length from the end of the confirmed edits is reported" (
+  history: History,
+  filler: u8?,
+) {
+  create_with(history)
+  opened = open("site")
+  put("last")
+  latest = open("site")
+  whole = copy Fs.files[file]
+  for size in 0..latest.end.offset {
+    var broken = copy whole[..size]
+    if filler is some(byte) { broken.grow_to(whole.size, byte) }
+    if broken.starts_with(whole[..latest.end.offset]) { continue }
+    expect_damaged(broken)
+
+    // One session has read the last edit, and the other hasn't yet.
+    var ahead = copy latest, behind = copy opened
+    expect ahead.refresh("site") fails Problem.damaged(_)
+    expect behind.refresh("site") fails Problem.damaged(_)
+  }
+}
+
+test "the loss of the last edit is reported, whatever else was overwritten" (
+  history: History,
+  filler: List<u8>,
+) {
+  create_with(history)
+  opened = open("site")
+  put("last")
+  cut = copy Fs.files[file][..opened.end.offset]
+  for at in 0..cut.size {
+    var broken = copy cut, held = copy opened
+    for done, byte in filler.first_items(cut.size - at) { broken[at + done] = byte }
+    expect_damaged(broken)
+    expect held.refresh("site") fails Problem.damaged(_)
   }
 }
 
