@@ -288,6 +288,49 @@ test "a store that has lost its last edits is reported by every command" with sc
   })
 }
 
+// The program wrote this while its files began with "facets1". Its snapshot has D1 and D2. Its log
+// adds D3 with a description that isn't UTF-8, imports no rows, removes D2 and closes D1.
+const old_store: [u8] = embed "../test/stores/facets1.db"
+const old_last_edit = 288  // where the closing of D1 starts
+const old_seal = old_store.size - frames.header_size
+
+// Runs a test's commands on as much of that store as a crash has left.
+fn with_old_site(size: Size, scene: fn()) {
+  with_site(() => {
+    scenarios.write_file("site/defects.db", old_store[..size])
+    scene()
+  })
+}
+
+test "an old store has the same answers, even after a crash, and reading doesn't change it"
+    with scenarios {
+  size = each(old_last_edit..=old_store.size)
+  with_old_site(size, () => {
+    is_closed = size >= old_seal
+    expect output("query --status Closed").starts_with(if is_closed { "1 defect," } else { "0 " })
+    expect output("query --status Open").starts_with(if is_closed { "1 defect," } else { "2 " })
+    expect output("show D3 --json")
+      == `{"id":"D3","description":"caf`
+        + "\u{10fee9}"
+        + `","trade":"Tiling","status":"Open","contractor":null,"locations":["A/L2"]}`
+        + "\n"
+    expect output("check") == "the lists agree with 2 defects\n"
+    expect run_command("site session", input: "\{}\n").stdout == output("query --json")
+    expect stored_bytes() == old_store[..size]
+  })
+}
+
+test "damage to any byte before an old store's seal is reported" with scenarios {
+  with_site(() => {
+    for at in 0..old_seal {
+      var broken = copy old_store
+      broken[at] ^= 3
+      scenarios.write_file("site/defects.db", broken)
+      expect run_command("site query").exit_code == 3
+    }
+  })
+}
+
 test "a session reports a wrong query, and goes on" with scenarios {
   with_site(() => {
     outcome = run_command(
