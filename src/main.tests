@@ -320,6 +320,14 @@ test "an old store has the same answers, even after a crash, and reading doesn't
   })
 }
 
+test "a refused edit doesn't change an old store, even after a crash" with scenarios {
+  size = each(old_seal - 1, old_seal, old_store.size)
+  with_old_site(size, () => {
+    expect run_command("site remove D2") == refusal(1, "there's no defect D2")
+    expect stored_bytes() == old_store[..size]
+  })
+}
+
 test "damage to any byte before an old store's seal is reported" with scenarios {
   with_site(() => {
     for at in 0..old_seal {

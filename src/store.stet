@@ -89,27 +89,9 @@ pub fn change<E>(folder: Path, decide: fn(Register) -> List<Edit> fails E) {
   claim if succeeds { Store.commit returned _ }
 
   _lock = lock(folder, shared: false)
-  store = load_to_edit(folder)
+  store = load(folder)
   edits = decide(store.index.register)
   store.commit(folder, edits)
-}
-
-fn load_to_edit(folder: Path) -> Store {
-  // Recovering from a crash loses no defect, and brings none back.
-  claim before save(_, saved) {
-    last load returned loaded and have_same_defects(saved, loaded.index)
-  }
-
-  var store = load(folder)
-  if store.is_sealed { return store }
-
-  // A run was cut short, and what it wrote may read back without being on the disk.
-  save(folder, (take store.index).rebuilt([]))
-  load(folder)
-}
-
-spec fn have_same_defects(one: Index, other: Index) -> Bool {
-  every found: Defect { one.register.holds(found) == other.register.holds(found) }
 }
 
 fn Store.commit(take self, folder: Path, take edits: List<Edit>) {
@@ -123,11 +105,16 @@ fn Store.commit(take self, folder: Path, take edits: List<Edit>) {
     into == folder and identical(index, (old @index).rebuilt(old edits))
   }
 
-  if @logged_edits + edits.size > max_logged_edits {
+  // With no seal, a run was cut short, and what it wrote may read back without being on the disk.
+  if not @is_sealed or @logged_edits + edits.size > max_logged_edits {
     save(folder, (take @index).rebuilt(edits))
   } else {
     append(folder, @end, bytes.encode(edits))
   }
+}
+
+spec fn have_same_defects(one: Index, other: Index) -> Bool {
+  every found: Defect { one.register.holds(found) == other.register.holds(found) }
 }
 
 // Folds the log into a new snapshot, which leaves out whatever was removed or replaced.
