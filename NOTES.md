@@ -2,7 +2,6 @@
 
 ## Open questions
 The spec leaves these open. Each has the answer that the program uses today.
-- **Should damage to the end of the file be reported?** It isn't (rule 7), and it can lose confirmed edits without a word. If the last 512 bytes are zeroed, about ten short edits are gone, `check` passes, an open session goes back to the older answers, and the next edit writes over what's left. Reporting it needs the log's length to be kept somewhere else too, which changes the file's format.
 - **Do two choices in one category widen or narrow?** They widen: a defect needs any one of them. It has to pass every category that has a choice.
 - **Is a choice with no defects listed when it isn't selected?** No, unless it's a location that holds a selected one.
 - **Are "Plumbing" and "plumbing" one trade?** No. Names are compared exactly, apart from spaces at their ends, so a stray spelling shows as a choice of its own.
@@ -18,9 +17,11 @@ The spec leaves these open. Each has the answer that the program uses today.
 5. The answer is the same whichever way the engine works it out.
 6. An edit that was confirmed is never lost. One that was cut short by a kill or a power cut is there whole or not at all, and the lists agree with the defects either way.
 7. Damaged bytes are never answered from.
-   - A command that starts on a store whose bytes have changed reports it as damaged, with exit code 3, and doesn't answer or write over it. That includes starting a session.
-   - A session that's already open reads the file's first 16 bytes and its log again before each answer. If those are damaged, it ends with the same report and no answer. It doesn't read its snapshot again. So if only the snapshot is damaged, it doesn't notice, and goes on answering rightly from the copy that it checked. A new snapshot is checked in full.
-   - Some damage looks just like a crash during an edit, and isn't reported. A copy that has lost the end of its log opens without those edits, and so does a file that's damaged from some edit right through to its end. Damage to just the 16 bytes that mark the log's end, or bytes added after them, loses nothing.
+   - A command that reads a store whose bytes have changed reports it as damaged, with exit code 3, and doesn't answer or write over it. That includes starting a session. Damage that loses nothing may be answered rightly instead.
+   - A session that's already open looks at the file's length, its header and its log again before each answer. If those are damaged, it ends with the same report and no answer. It doesn't reread its snapshot. So if only the snapshot has been overwritten, it doesn't notice, and goes on answering rightly from the copy that it checked. A new snapshot is checked in full.
+8. If an edit that was confirmed is missing from the file, I'm told, and never given counts without it. That's damage, however much was cut off or overwritten. A whole earlier copy that's put back isn't, even under an open session.
+9. A kill or a power cut never makes a sound store look damaged, and it needs no repair by hand.
+10. My existing stores give the same answers as before, even one that a crash left, and reading doesn't change them. Rule 8 covers one from its next confirmed edit or `compact`.
 
 ## Other rules
 - Defects are listed in the order that they were added. Amending or replacing one keeps its place.
@@ -37,4 +38,5 @@ The spec leaves these open. Each has the answer that the program uses today.
 - Only `init` makes a store, so a mistyped folder is an error.
 - Commands on one store take turns, in no set order. An edit holds the others up until it's done. A query holds an edit up only while it reads the file's bytes, and a session holds nobody up between its queries.
 - A command that ends with a disk error, or is killed, may still have made its whole edit.
+- An edit that's logged waits for the disk three times: for its record, the file's name and the header. The first edit after a crash, or to a store in the older format, rewrites the file instead. A refused edit never changes it.
 - What was removed or replaced stays in the file until the next snapshot, which `compact` makes at once.

@@ -4,6 +4,7 @@ import server/scenarios {
 }
 import bytes
 import ./frames { Place }
+import ./header
 import ./index { Snapshot }
 
 // Runs a command on the store, and returns its output. It has to succeed.
@@ -133,7 +134,11 @@ test "check reports wrong lists that have good checksums, and compact mends them
     before = output("query")
 
     saved = stored_bytes()
-    start = Place { salt: saved.le64(8) else panic("the salt follows the magic"), offset: 16 }
+    start = Place {
+      salt: saved.le64(8) else panic("the salt follows the magic"),
+      offset: header.size,
+    }
+
     payload = frames.first(start, saved[start.offset..]) else panic("the snapshot is whole")
     var snapshot = bytes.try_decode<Snapshot>(payload) else panic("it reads back")
     snapshot.facets[0].lists.swap(0, 1)
@@ -255,7 +260,7 @@ test "a damaged log ends an open session, with no more answers" with scenarios {
     damage_description()
     process.type_text("\{}\n")
     expect process.wait_for_exit(1s) == 3 and process.stdout() == answer
-    expect process.stderr() == damage_at(52).stderr  // An empty snapshot ends there.
+    expect process.stderr() == damage_at(100).stderr  // An empty snapshot ends there.
   })
 }
 
@@ -325,6 +330,38 @@ test "a refused edit doesn't change an old store, even after a crash" with scena
   with_old_site(size, () => {
     expect run_command("site remove D2") == refusal(1, "there's no defect D2")
     expect stored_bytes() == old_store[..size]
+  })
+}
+
+test "an old store is protected from its next edit or compaction, under an open session too"
+    with scenarios {
+  size = each(old_seal, old_store.size)
+  command = each("amend D3 --status Closed", "compact")
+  with_old_site(size, () => {
+    answers = output("query --json")
+    process = open_session()
+    _ = output(command)
+    expect output("show D1").ends_with("D1  Tiling  Closed  Lim         A/L2/Bath  Hollow tiles\n")
+    expected = answers + output("query --json")
+    process.type_text("\{}\n")
+    expect becomes_true(1s, () => process.stdout() == expected)
+
+    whole = stored_bytes()
+    for kept in 0..whole.size {
+      scenarios.write_file("site/defects.db", whole[..kept])
+      expect run_command("site query").exit_code == 3
+    }
+
+    process.type_text("\{}\n")
+    expect process.wait_for_exit(1s) == 3 and process.stdout() == expected
+  })
+}
+
+test "whatever fails, an old store's first edit happens completely or not at all" with scenarios {
+  with_old_site(old_store.size, () => {
+    check_all_or_nothing("site remove D1 D3", reads: ["site query"], ignored_files: [
+      "site/defects.db",
+    ])
   })
 }
 
@@ -409,8 +446,9 @@ fn Rewrite.prepare(self) {
       _ = output("import many.csv")
     }
     :after_a_crash => {
-      saved = stored_bytes()
-      scenarios.write_file("site/defects.db", saved[..saved.size - frames.header_size])
+      unmarked = stored_bytes()[..header.size]
+      _ = output("amend D2 --status Closed")
+      scenarios.write_file("site/defects.db", unmarked + stored_bytes()[header.size..])
     }
   }
 }

@@ -1,21 +1,21 @@
 // Keeps an index in a folder, in one file:
 //
-//     magic | salt | snapshot | a frame for each change since | seal
+//     header | snapshot | a frame for each change since
 //
-// A change is appended and synced before it's confirmed. A new snapshot replaces the whole file at
-// once, with a new salt, so a log never meets the wrong snapshot.
+// A change is appended and synced, and then marked in the header and synced again, before it's
+// confirmed. So a log that falls short of its marks is damaged, and isn't taken for a torn end. A
+// new snapshot replaces the whole file at once, with a new salt, so a log never meets the wrong
+// snapshot.
 //
-// The seal is an empty frame that's added after each sync, and the next change takes its place. It
-// shows that all before it is on the disk, so damage to the last change isn't taken for a torn end.
+// An older file has no marks, and an empty frame, its seal, may end its log. It's read as it is,
+// and its next change makes a new snapshot.
 import bytes
 import io
 import ./defect { Defect }
 import ./frames { Place }
+import ./header { Header, Mark, Marks }
 import ./index { Index, Misfiled, Snapshot }
 import ./register { Edit, Register, is_left_by_all }
-
-const magic = "facets1\n"
-const snapshot_offset = magic.size + 8
 
 // Every run replays the log, so a change that would take it past this makes a snapshot instead.
 const max_logged_edits = 1000
@@ -35,18 +35,18 @@ pub Problem is Shown {
   }
 }
 
-// `log` is the frames that have been replayed, and `end` is just after them, where the next goes.
+// `start` is where the snapshot is. `log` is the frames that have been replayed, and `end` is just
+// after them, where the next goes.
 pub type Store {
   pub readonly index: Index,
+  start: Place,
   end: Place,
   log: List<u8> = [],
   logged_edits: Int = 0,
-  is_sealed: Bool = false,
+  spare_mark: Mark? = none,  // This is none if the file mustn't be added to.
 }
 
 fn file_in(folder: Path) -> Path { "{folder}/defects.db" }
-
-fn file_header(salt: u64) -> List<u8> { concat([magic, salt.le_bytes()]) }
 
 pub fn create(folder: Path) {
   // It never writes over a store.
@@ -71,17 +71,24 @@ fn read_in_turn(folder: Path) -> List<u8> {
 
 // Catches up with other runs.
 pub fn Store.refresh(edit self, folder: Path) {
-  if @unread_log(folder) is some(rest) { @replay(rest) } else { self = open(folder) }
+  claim if succeeds { Store.catch_up returned _ }
+
+  if @unread_log(folder) is some((marks, rest)) {
+    @catch_up(marks, rest)
+  } else {
+    self = open(folder)
+  }
 }
 
-// Returns the file from `end` on. Returns none if there's a new snapshot, or the file no longer has
-// what was replayed, as when a backup has been put back.
-fn Store.unread_log(self, folder: Path) -> List<u8>? {
+// Returns the file's marks, and its bytes from `end` on. Returns none if there's a new snapshot, or
+// the file no longer has what was replayed, as when a backup has been put back.
+fn Store.unread_log(self, folder: Path) -> (Marks?, List<u8>)? {
   _lock = lock(folder, shared: true)
   file = io.open(file_in(folder))
-  if file.read_exact(0, snapshot_offset) != file_header(@end.salt) { return none }
+  found = try header.decode(try file.read_exact(0, @start.offset))
+  if found.start != @start or file.size() < @end.offset { return none }
   log = file.reader(at: @end.offset - @log.size).read_all()
-  copy try log.strip_prefix(@log)
+  (found.marks, copy try log.strip_prefix(@log))
 }
 
 // Makes the edits that `decide` returns, all or none. No other run changes the store in between.
@@ -97,19 +104,21 @@ pub fn change<E>(folder: Path, decide: fn(Register) -> List<Edit> fails E) {
 fn Store.commit(take self, folder: Path, take edits: List<Edit>) {
   // The edits are confirmed only once they've been saved, in the log or in a new snapshot.
   claim if succeeds { append returned _ or save returned _ }
-  claim before append(into, end, payload) {
-    into == folder and end == old @end and payload == bytes.encode(old edits)
+  claim before append(into, end, mark, payload) {
+    into == folder
+      and end == old @end
+      and old @spare_mark == mark
+      and payload == bytes.encode(old edits)
   }
 
   claim before save(into, index) {
     into == folder and identical(index, (old @index).rebuilt(old edits))
   }
 
-  // With no seal, a run was cut short, and what it wrote may read back without being on the disk.
-  if not @is_sealed or @logged_edits + edits.size > max_logged_edits {
-    save(folder, (take @index).rebuilt(edits))
+  if @spare_mark is some(mark) and @logged_edits + edits.size <= max_logged_edits {
+    append(folder, @end, mark, bytes.encode(edits))
   } else {
-    append(folder, @end, bytes.encode(edits))
+    save(folder, (take @index).rebuilt(edits))
   }
 }
 
@@ -143,15 +152,39 @@ fn read_file(folder: Path) -> List<u8> {
 }
 
 fn decode(contents: [u8]) -> Store {
-  salt = contents.strip_prefix(magic)?.le64(0) else fail Problem.damaged(0)
-  start = Place { salt, offset: snapshot_offset }
-  payload = frames.first(start, contents[snapshot_offset..]) else fail Problem.damaged(magic.size)
-  snapshot = bytes.try_decode<Snapshot>(payload) else fail Problem.damaged(snapshot_offset)
-  index = Index.restore(snapshot) else fail Problem.damaged(snapshot_offset)
+  // No store is loaded whose log falls short of the marks in its file.
+  claim if succeeds {
+    header.decode(contents) is some(found)
+      and (found.marks is not some(marks) or marks.allow(result.end.offset))
+  }
 
-  var store = Store { index, end: start.after(payload) }
-  store.replay(contents[store.end.offset..])
+  Header { start, marks } = header.decode(contents) else fail Problem.damaged(0)
+  payload =
+    frames.first(start, contents[start.offset..]) else fail Problem.damaged(header.salt_offset)
+  snapshot = bytes.try_decode<Snapshot>(payload) else fail Problem.damaged(start.offset)
+  index = Index.restore(snapshot) else fail Problem.damaged(start.offset)
+
+  var store = Store { index, start, end: start.after(payload) }
+  store.catch_up(marks, contents[store.end.offset..])
   store
+}
+
+// Replays `log`, which is the file from `end` on, and checks that no confirmed change is missing.
+fn Store.catch_up(edit self, marks: Marks?, log: [u8]) {
+  claim if succeeds and marks is some(found) { found.allow(@end.offset) }
+
+  // Only a file that ends at its newer mark is added to. Otherwise a run was cut short, and what it
+  // wrote may read back without being on the disk.
+  claim if succeeds and @spare_mark is some(mark) {
+    marks is some(found)
+      and found.spare(@end.offset) == mark
+      and @end.offset == old @end.offset + log.size
+  }
+
+  file_size = @end.offset + log.size
+  @replay(log)
+  if marks is some(found) and not found.allow(@end.offset) { fail Problem.damaged(@end.offset) }
+  @spare_mark = if @end.offset == file_size { marks?.spare(@end.offset) } else { none }
 }
 
 // Whether a defect should be there after the changes that these payloads hold.
@@ -169,7 +202,7 @@ spec fn is_left_by_log(payloads: [[u8]], defect: Defect, was_there: Bool) -> Boo
 fn Store.replay(edit self, log: [u8]) {
   claim if (old @index).is_filed() { @index.is_filed() }
 
-  // It makes every edit before the seal, in order, and no others.
+  // It makes every edit before any seal, in order, and no others.
   claim if succeeds and frames.read(old @end, log) returns whole {
     changes = whole.payloads[
       ..whole.payloads.find_where(payload => payload.is_empty()) else whole.payloads.size
@@ -187,8 +220,7 @@ fn Store.replay(edit self, log: [u8]) {
         == is_left_by_log(found.payloads[..done], defect, (old @index).register.holds(defect))
     }
 
-    @is_sealed = payload.is_empty()
-    if @is_sealed { return }
+    if payload.is_empty() { return }
     edits = bytes.try_decode<List<Edit>>(payload) else fail Problem.damaged(@end.offset)
     @logged_edits += edits.size
     @index.apply_all(edits)
@@ -200,27 +232,29 @@ fn Store.replay(edit self, log: [u8]) {
 fn save(folder: Path, take index: Index) {
   proved require index.is_filed()
 
-  // A snapshot is sealed, and so confirmed, only once it has durably replaced the store's file.
+  // A snapshot is confirmed only once it has durably replaced the store's file.
   claim if succeeds { io.save_with returned _ }
   claim before io.save_with(path, durable, _) { durable and path == file_in(folder) }
-  claim before seal(_, _) { io.save_with returned _ }
 
   salt = Random.bytes(8).le64(0) else panic("eight bytes make a salt")
-  start = Place { salt, offset: snapshot_offset }
+  start = Place { salt, offset: header.size }
   payload = bytes.encode(index.into_snapshot())
   io.save_with(file_in(folder), add => {
-    add(file_header(salt) + frames.header(start, payload))
+    add(header.encode(start.after(payload)) + frames.header(start, payload))
     add(payload)
   })
-
-  seal(folder, start.after(payload))
 }
 
-fn append(folder: Path, end: Place, payload: [u8]) {
-  // A change is sealed, and so confirmed, only once it has been synced.
-  claim if succeeds { io.Appender.sync returned _ }
+fn append(folder: Path, end: Place, mark: Mark, payload: [u8]) {
+  // A change is marked only once it has been synced, and confirmed only once it has been marked.
+  claim if succeeds { io.Appender.sync returned _ and write_mark returned _ }
   claim before io.Appender.sync(_) { io.Appender.add returned _ }
-  claim before seal(_, _) { io.Appender.sync returned _ }
+  claim before write_mark(into, written, marked) {
+    io.Appender.sync returned _
+      and into == folder
+      and written == mark
+      and marked == end.after(payload)
+  }
 
   // What's synced is the change's whole frame, just after the earlier ones, which are all kept.
   claim before io.open_appender(path, _, _, _) { path == file_in(folder) }
@@ -234,12 +268,19 @@ fn append(folder: Path, end: Place, payload: [u8]) {
   log.add(frames.frame(end, payload))
   log.sync()
   _ = take log
-  seal(folder, end.after(payload))
+  write_mark(folder, mark, end.after(payload))
 }
 
-// The change is safe by now, so a failure here isn't its failure. The next writer finds no seal,
-// and makes a new snapshot.
-fn seal(folder: Path, end: Place) {
-  io.open_to_write(file_in(folder), durable: false)
-    .write_at(end.offset, frames.frame(end, [])) catch _ {}
+fn write_mark(folder: Path, mark: Mark, end: Place) {
+  // It writes that mark and nothing else, and then syncs it.
+  claim if succeeds { io.File.sync returned _ }
+  claim before io.File.sync(_) { io.File.write_at returned _ }
+  claim before io.open_to_write(path, _, _) { path == file_in(folder) }
+  claim before io.File.write_at(_, at, written) {
+    at == header.mark_offset(mark) and written == header.mark_bytes(mark, end)
+  }
+
+  file = io.open_to_write(file_in(folder), create: false)
+  file.write_at(header.mark_offset(mark), header.mark_bytes(mark, end))
+  file.sync()
 }

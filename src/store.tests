@@ -11,6 +11,8 @@ fn ids() -> List<Text> {
   open("site").index.register.into_defects().map(defect => defect.id)
 }
 
+type History = List<Step?> where it.size <= 4
+
 // A none stands for a compaction.
 fn create_with(changes: [Step?]) {
   create("site")
@@ -36,52 +38,6 @@ test "the log is folded into a snapshot when it would pass its limit" {
   expect open("site").logged_edits == 0 and ids().size == max_logged_edits + 1
 }
 
-test "a change that's torn at any byte is dropped, and the next one is kept" {
-  create("site")
-  put("D1")
-  start = open("site").end.offset
-  put("D2")
-  whole = copy Fs.files[file]
-  for size in start..open("site").end.offset {
-    Fs.files[file] = whole[..size]
-    expect ids() == ["D1"]
-    put("D3")
-    expect ids() == ["D1", "D3"]
-  }
-}
-
-test "damage to any byte before the seal is reported, and isn't written over" {
-  create("site")
-  put("D1")
-  compact("site")
-  put("D2")
-  put("D3")
-  whole = copy Fs.files[file]
-  for at in 0..whole.size - frames.header_size {
-    var broken = copy whole
-    broken[at] ^= 4
-    Fs.files[file] = broken
-    expect open("site") fails Problem.damaged(_)
-    expect put("D4") fails Problem.damaged(_)
-    expect compact("site") fails Problem.damaged(_)
-    expect Fs.files[file] == broken
-  }
-}
-
-test "damage to the seal, or bytes after it, loses nothing" {
-  create("site")
-  put("D1")
-  whole = copy Fs.files[file]
-  for at in whole.size - frames.header_size..=whole.size {
-    var broken = copy whole
-    if at < whole.size { broken[at] ^= 4 } else { broken.push(4) }
-    Fs.files[file] = broken
-    expect ids() == ["D1"]
-    put("D2")
-    expect ids() == ["D1", "D2"]
-  }
-}
-
 // Puts these bytes in the file's place. Nothing may answer from them, or write over them.
 fn expect_damaged(broken: [u8]) {
   Fs.files[file] = broken
@@ -91,7 +47,74 @@ fn expect_damaged(broken: [u8]) {
   expect Fs.files[file] == broken
 }
 
-type History = List<Step?> where it.size <= 4
+test "a change that's torn at any byte is dropped, and the next one is kept" {
+  create("site")
+  put("D1")
+  earlier = copy Fs.files[file]
+  put("D2")
+  frame = copy Fs.files[file][earlier.size..]
+  for size in 0..frame.size {
+    Fs.files[file] = earlier + frame[..size]
+    expect ids() == ["D1"]
+    put("D3")
+    expect ids() == ["D1", "D3"]
+  }
+}
+
+test "a change whose mark is torn at any byte is kept, and so is the next one" (history: History) {
+  create_with(history)
+  earlier = copy Fs.files[file]
+  put("last")
+  expected = ids()
+  whole = copy Fs.files[file]
+  for at in 0..=header.size {
+    for torn in [earlier[..at] + whole[at..header.size], whole[..at] + earlier[at..header.size]] {
+      Fs.files[file] = torn + whole[header.size..]
+      expect ids() == expected
+      put("next")
+      expect ids() == expected + ["next"]
+    }
+  }
+}
+
+// Whether a byte is in the mark that the last change wrote.
+fn is_in_newer_mark(store: Store, at: Size) -> Bool {
+  offset = header.mark_offset(1 - (store.spare_mark else panic("the last change finished")))
+  offset <= at < offset + frames.header_size + 8
+}
+
+test "damage to any byte outside the newer mark is reported, and isn't written over" {
+  flipped: u8 = each(3, 4)  // The first turns the magic into an older file's.
+  create("site")
+  put("D1")
+  compact("site")
+  put("D2")
+  put("D3")
+  latest = open("site")
+  whole = copy Fs.files[file]
+  for at in 0..whole.size {
+    if is_in_newer_mark(latest, at) { continue }
+    var broken = copy whole
+    broken[at] ^= flipped
+    expect_damaged(broken)
+  }
+}
+
+test "damage to the newer mark, or bytes after the log, loses nothing" {
+  create("site")
+  put("D1")
+  latest = open("site")
+  whole = copy Fs.files[file]
+  for at in 0..=whole.size {
+    if at < whole.size and not is_in_newer_mark(latest, at) { continue }
+    var broken = copy whole
+    if at < whole.size { broken[at] ^= 4 } else { broken.push(4) }
+    Fs.files[file] = broken
+    expect ids() == ["D1"]
+    put("D2")
+    expect ids() == ["D1", "D2"]
+  }
+}
 
 test "losing any length from the end of the confirmed edits is reported" (
   history: History,
@@ -150,7 +173,7 @@ test "an open store reports damage to the header or the log, and no other change
     var broken = copy whole, held = copy opened
     broken[at] ^= 4
     Fs.files[file] = broken
-    if at < snapshot_offset or log_offset <= at < latest.end.offset {
+    if (at < header.size and not is_in_newer_mark(latest, at)) or at >= log_offset {
       expect held.refresh("site") fails Problem.damaged(_)
     } else {
       held.refresh("site")
@@ -164,7 +187,7 @@ test "an open store checks every byte of a new snapshot" {
   var held = open("site")
   compact("site")
   whole = copy Fs.files[file]
-  for at in 0..whole.size - frames.header_size {
+  for at in 0..whole.size {
     var broken = copy whole
     broken[at] ^= 4
     Fs.files[file] = broken
@@ -184,7 +207,7 @@ test "a file that's cut short inside its snapshot is damaged" {
 test "contents that make no sense are damage, even with good checksums" {
   log_offset = create_with_snapshot()
   unfit = bytes.encode(Snapshot { defects: [], facets: [] })
-  offset = each(snapshot_offset, log_offset)
+  offset = each(header.size, log_offset)
   payload = each(unfit, [0xff])
   forged = frames.frame(Place { salt: open("site").end.salt, offset }, payload)
   Fs.files[file] = Fs.files[file][..offset] + forged
