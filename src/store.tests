@@ -77,6 +77,80 @@ test "a change whose mark is torn at any byte is kept, and so is the next one" (
   }
 }
 
+type Fault = power_cut(seed: u8) | disk_error(drops_cache: Bool)
+type DiskChanges = Int where 0 <= it <= 7
+
+// An edit or a compaction, with a fault that comes after some of its changes to the disk.
+data Mishap { is_compaction: Bool, is_long: Bool, fault: Fault, after: DiskChanges }
+
+// Returns whether it confirmed an edit that adds this id.
+fn Mishap.run(self, id: Str) -> Bool {
+  match @fault {
+    :power_cut(_) => Disk.power_loss_after = @after
+    :disk_error(_) => Disk.failing_changes = [@after]
+  }
+
+  added = samples.at(id, [if @is_long { "A".repeat(5000) } else { "A" }])
+  is_confirmed = {
+    if @is_compaction { compact("site") } else { change("site", _ => [:put(added)]) }
+    not @is_compaction
+  } catch io.Error(_) {
+    false
+  }
+
+  match @fault {
+    :power_cut(seed) => Disk.restart(seed)
+    :disk_error(drops_cache) => if drops_cache { Disk.drop_cache() }
+  }
+
+  Disk.power_loss_after = -1
+  Disk.failing_changes = []
+  is_confirmed
+}
+
+test "no run of faults loses a confirmed edit, or leaves the store looking damaged" (
+  mishaps: List<Mishap>,
+  last_seed: u8,
+) {
+  Disk.garbles_torn_writes = true
+  create("site")
+  var confirmed = List<Text>()
+  for number, mishap in mishaps {
+    if mishap.run("D{number}") { confirmed.push("D{number}") }
+    expect ids().filter(id => confirmed.has(id)) == confirmed
+  }
+
+  put("last")
+  expected = ids()
+  Disk.restart(last_seed)
+  expect ids() == expected and open("site").index.misfiled() is none
+}
+
+test "a power cut at any point of an edit leaves it whole or absent, and a confirmed one protected" {
+  Disk.garbles_torn_writes = true
+  create("site")
+  put("D1")
+  size = Fs.files[file].size
+  fault = Fault.power_cut(u8(each(0..20)))
+  if (Mishap { is_compaction: false, is_long: true, fault, after: each(0..=7) }).run("D2") {
+    expect ids() == ["D1", "D2"]
+    expect_damaged(Fs.files[file][..size])
+  } else {
+    expect ids() == ["D1"] or ids() == ["D1", "D2"]
+  }
+}
+
+test "a small edit writes just its frame and one mark" (history: History) {
+  create_with(history)
+  opened = open("site")
+  earlier = copy Fs.files[file]
+  put("last")
+  later = copy Fs.files[file]
+  latest = open("site")
+  expect latest.logged_edits == opened.logged_edits + 1
+  for at, byte in earlier { expect later[at] == byte or is_in_newer_mark(latest, at) }
+}
+
 // Whether a byte is in the mark that the last change wrote.
 fn is_in_newer_mark(store: Store, at: Size) -> Bool {
   offset = header.mark_offset(1 - (store.spare_mark else panic("the last change finished")))
