@@ -182,6 +182,17 @@ test "a location that's absurdly deep is refused, wherever it's given" with scen
   })
 }
 
+test "a description that isn't UTF-8 is refused, and changes nothing" with scenarios {
+  command = each("add D4 --trade Paint --status Open --location A", "amend D1")
+  with_site(() => {
+    before = stored_bytes()
+    typed = system.decode_file_name(concat(["caf", [0xe9]]))
+    expect run_command("site {command} --description {typed}")
+      == refusal(1, "the description isn't UTF-8")
+    expect stored_bytes() == before
+  })
+}
+
 test "JSON has the page, the counts and the plan" with scenarios {
   with_site(() => {
     paint = `{"id":"D2","description":"","trade":"Paint","status":"Open","contractor":null,`
