@@ -32,6 +32,7 @@ The spec leaves these open. Each has the answer that the program uses today.
 - A defect with no contractor is under no contractor choice. To filter for those, give them one such as "Unassigned".
 - Only a location nests at its slashes. It can't have a blank part or a semicolon.
 - An id or a name can't be blank or have a control character. A description can, and a table shows it on one line.
+- `add` and `amend` refuse a description that isn't UTF-8. One that's already stored still loads, and doesn't stop an amendment of another field.
 - `amend --location` replaces all of a defect's locations.
 - An option that takes one value can't be given twice.
 - An import is refused whole if a row is wrong or an id is on two rows. It ignores blank rows, extra columns and the case of headings.

@@ -1,17 +1,25 @@
 // Turns what a coordinator asks for into edits, or refuses it.
 import cli
+import system
 import ./defect { Defect, Draft }
 import ./register { Edit, Register }
 
-pub type Refusal = taken(id: Text) | unknown(id: Text)
+pub type Refusal = taken(id: Text) | unknown(id: Text) | description_not_utf8
 
 pub Refusal is Shown {
   fn text(self) -> Text {
     match self {
       :taken(id) => "there's already a defect {id}"
       :unknown(id) => "there's no defect {id}"
+      :description_not_utf8 => "the description isn't UTF-8"
     }
   }
+}
+
+// An argument comes with its bad bytes escaped as private-use characters, and those characters
+// escaped in turn. A name refuses them all, but a description can have any character.
+fn typed_description(argument: Str) -> Text {
+  system.raw_name_bytes(argument).into_text() else fail Refusal.description_not_utf8
 }
 
 pub data Addition {
@@ -25,7 +33,8 @@ pub data Addition {
 pub Addition is cli.Cli
 
 pub fn add(register: Register, id: Str, fields: Addition) -> Edit {
-  Addition { trade, status, contractor, location, description } = fields
+  Addition { trade, status, contractor, location, .. } = fields
+  description = typed_description(fields.description)
   added = Defect.of(Draft { id, description, trade, status, contractor, locations: location })
   if register.get(added.id) is not none { fail Refusal.taken(added.id) }
   :put(added)
@@ -53,7 +62,11 @@ pub fn amend(register: Register, id: Str, fields: Amendment) -> Edit {
   current = find(register, id)
   :put(Defect.of(Draft {
     id: current.id,
-    description: fields.description else current.description,
+    description: if fields.description is some(given) {
+      typed_description(given)
+    } else {
+      current.description
+    },
     trade: fields.trade else current.trade,
     status: fields.status else current.status,
     contractor: fields.contractor else current.contractor else "",

@@ -193,6 +193,13 @@ test "a description that isn't UTF-8 is refused, and changes nothing" with scena
   })
 }
 
+test "a description keeps a private-use character that was really typed" with scenarios {
+  with_site(() => {
+    _ = output("amend D1 --description {system.decode_file_name("\u{10fe80}")}")
+    expect output("show D1 --json").contains(`"description":"` + "\u{10fe80}" + `"`)
+  })
+}
+
 test "JSON has the page, the counts and the plan" with scenarios {
   with_site(() => {
     paint = `{"id":"D2","description":"","trade":"Paint","status":"Open","contractor":null,`
@@ -333,6 +340,15 @@ test "an old store has the same answers, even after a crash, and reading doesn't
     expect output("check") == "the lists agree with 2 defects\n"
     expect run_command("site session", input: "\{}\n").stdout == output("query --json")
     expect stored_bytes() == old_store[..size]
+  })
+}
+
+test "an old description that wasn't UTF-8 doesn't stop an amendment of another field"
+    with scenarios {
+  with_old_site(old_store.size, () => {
+    before = output("show D3 --json")
+    _ = output("amend D3 --status Closed")
+    expect output("show D3 --json") == before.replace("Open", "Closed")
   })
 }
 
