@@ -167,6 +167,21 @@ test "an import adds and replaces defects, or does nothing if a row is wrong" wi
   })
 }
 
+test "an import with no rows leaves the store's bytes as they are" with scenarios {
+  with_site(() => {
+    // The last two are an old store, and one that a crash left.
+    for before in [stored_bytes(), copy old_store, copy old_store[..old_seal - 1]] {
+      scenarios.write_file("site/defects.db", before)
+      expect run_command("site import -", input: walk_csv.lines()[0])
+        == CommandResult { stdout: "0 added, 0 replaced\n" }
+      expect stored_bytes() == before
+    }
+
+    damage_description()
+    expect run_command("site import -", input: walk_csv.lines()[0]) == damage_at(8)
+  })
+}
+
 test "a location that's absurdly deep is refused, wherever it's given" with scenarios {
   with_site(() => {
     before = output("query")
