@@ -115,6 +115,12 @@ fn Store.commit(take self, folder: Path, take edits: List<Edit>) {
     into == folder and identical(index, (old @index).rebuilt(old edits))
   }
 
+  // Nothing is written without an edit, so each frame counts toward the log's limit, which holds.
+  claim before save(_, _) { not (old edits).is_empty() }
+  claim before append(_, _, _, _) {
+    old @logged_edits < old @logged_edits + (old edits).size <= max_logged_edits
+  }
+
   if @spare_mark is some(mark) and @logged_edits + edits.size <= max_logged_edits {
     append(folder, @end, mark, bytes.encode(edits))
   } else {
