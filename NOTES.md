@@ -39,5 +39,5 @@ The spec leaves these open. Each has the answer that the program uses today.
 - Only `init` makes a store, so a mistyped folder is an error.
 - Commands on one store take turns, in no set order. An edit holds the others up until it's done. A query holds an edit up only while it reads the file's bytes, and a session holds nobody up between its queries.
 - A command that ends with a disk error, or is killed, may still have made its whole edit.
-- An edit that's logged waits for the disk three times: for its record, the file's name and the header. The first edit after a crash, or to a store in the older format, rewrites the file instead. A refused edit never changes it.
+- An edit that's logged waits for the disk three times: for its record, the file's name and the header. The first edit after a crash, or to a store in the older format, rewrites the file instead. A refused edit never changes it, and nor does an import with no rows.
 - What was removed or replaced stays in the file until the next snapshot, which `compact` makes at once.

@@ -103,7 +103,7 @@ pub fn change<E>(folder: Path, decide: fn(Register) -> List<Edit> fails E) {
 
 fn Store.commit(take self, folder: Path, take edits: List<Edit>) {
   // The edits are confirmed only once they've been saved, in the log or in a new snapshot.
-  claim if succeeds { append returned _ or save returned _ }
+  claim if succeeds and not (old edits).is_empty() { append returned _ or save returned _ }
   claim before append(into, end, mark, payload) {
     into == folder
       and end == old @end
@@ -121,6 +121,7 @@ fn Store.commit(take self, folder: Path, take edits: List<Edit>) {
     old @logged_edits < old @logged_edits + (old edits).size <= max_logged_edits
   }
 
+  if edits.is_empty() { return }
   if @spare_mark is some(mark) and @logged_edits + edits.size <= max_logged_edits {
     append(folder, @end, mark, bytes.encode(edits))
   } else {
