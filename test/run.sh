@@ -23,4 +23,5 @@ if [ -c /dev/full ]; then
   loses_output check
   echo '{}' | loses_output session
   echo id,description,trade,status,contractor,locations | loses_output import -
+  loses_output --help
 fi
