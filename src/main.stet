@@ -98,6 +98,12 @@ fn run(options: Options) {
 }
 
 fn main() -> u8 {
+  // Any other way to print would exit with 101 if its output were lost. The library prints nothing
+  // there but the help, and it's never asked to.
+  claim never uses Console except [io.write_stdout, cli.read, cli.report]
+  claim before cli.read<Options>(prints_help: prints) { not prints }
+  claim before cli.report(stopped) { stopped.reason is not :help }
+
   options = cli.read<Options>("facets", reject_repeats: true) catch e { return cli.report(e) }
   run(options) catch e {
     exit_code: u8 = match e {

@@ -24,4 +24,14 @@ if [ -c /dev/full ]; then
   echo '{}' | loses_output session
   echo id,description,trade,status,contractor,locations | loses_output import -
   loses_output --help
+  loses_output help
+
+  # So is the help for each command that the program lists, however it's asked for.
+  commands=$("$PROGRAM" --help | sed -n 's/^  \([a-z][a-z]*\) .*/\1/p')
+  [ -n "$commands" ]
+  for command in $commands; do
+    loses_output "$command" --help
+    loses_output "$command" -h
+    loses_output help "$command"
+  done
 fi
