@@ -104,8 +104,15 @@ fn main() -> u8 {
   claim before cli.read<Options>(prints_help: prints) { not prints }
   claim before cli.report(stopped) { stopped.reason is not :help }
 
-  options = cli.read<Options>("facets", reject_repeats: true) catch e { return cli.report(e) }
-  run(options) catch e {
+  {
+    options = cli.read<Options>("facets", reject_repeats: true, prints_help: false) catch stopped {
+      if stopped.reason is not :help { return cli.report(stopped) }
+      io.write_stdout(stopped.help.map(line => "{line}\n").join(""))
+      return 0
+    }
+
+    run(options)
+  } catch e {
     exit_code: u8 = match e {
       store.Problem(:damaged(_) | :misfiled(_)) => 3
       io.Error(io.Error { reason: :closed, .. }) => return 141  // As after `| head`.

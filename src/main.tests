@@ -435,9 +435,17 @@ test "a session reports a wrong query, and goes on" with scenarios {
   })
 }
 
+test "the help is printed whole, with no store" with scenarios {
+  scenarios.run(main, autostart: false, () => {
+    expect output("--help").starts_with("usage: facets [options] FOLDER COMMAND\nKeeps building")
+    expect output("add --help").ends_with("  --description TEXT\n  -h, --help\n")
+  })
+}
+
 test "a reader that goes away ends the tool quietly with 141" with scenarios {
+  command = each("query", "--help")
   with_site(() => {
-    process = start_command("site query")
+    process = start_command("site {command}")
     process.close_output()
     expect process.wait_for_exit(1m) == 141 and process.stderr() == ""
   })
