@@ -297,6 +297,33 @@ test "a damaged log ends an open session, with no more answers" with scenarios {
   })
 }
 
+test "a whole earlier copy can be put back, even under an open session" with scenarios {
+  with_site(() => {
+    var copies: List<(List<u8>, Text)> = []
+    scenarios.write_file("site/defects.db", old_store)
+    for command in [
+      "check",
+      "remove D1",
+      "amend D3 --status Closed",
+      "compact",
+      "import walk.csv",
+    ] {
+      _ = output(command)
+      copies.push((stored_bytes(), output("query --json")))
+    }
+
+    process = open_session()
+    var expected = process.stdout()
+    for _, (saved, answer) in reverse copies {
+      scenarios.write_file("site/defects.db", saved)
+      expect output("query --json") == answer
+      expected += answer
+      process.type_text("\{}\n")
+      expect becomes_true(1s, () => process.stdout() == expected)
+    }
+  })
+}
+
 test "a store that has lost its last edits is reported by every command" with scenarios {
   (lost, is_zeroed) = each((512, false), (512, true), (17, false))
   with_site(() => {

@@ -95,6 +95,11 @@ fn Store.unread_log(self, folder: Path) -> (Marks?, List<u8>)? {
 pub fn change<E>(folder: Path, decide: fn(Register) -> List<Edit> fails E) {
   claim if succeeds { Store.commit returned _ }
 
+  // The edits are made to the store that was just loaded, so a new snapshot loses nothing of it.
+  claim before Store.commit(committed, into, _) {
+    last load returned loaded and identical(committed, loaded) and into == folder
+  }
+
   _lock = lock(folder, shared: false)
   store = load(folder)
   edits = decide(store.index.register)
@@ -280,6 +285,8 @@ fn append(folder: Path, end: Place, mark: Mark, payload: [u8]) {
 
 fn write_mark(folder: Path, mark: Mark, end: Place) {
   // It writes that mark and nothing else, and then syncs it.
+  claim never uses files except [io.open_to_write, io.File.write_at, io.File.sync]
+  claim io.File.write_at.calls.size <= 1
   claim if succeeds { io.File.sync returned _ }
   claim before io.File.sync(_) { io.File.write_at returned _ }
   claim before io.open_to_write(path, _, _) { path == file_in(folder) }
