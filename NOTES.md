@@ -1,13 +1,7 @@
 # Notes
 
 ## Open questions
-The spec leaves these open. Each has the answer that the program uses today.
-- **Do two choices in one category widen or narrow?** They widen: a defect needs any one of them. It has to pass every category that has a choice.
-- **Is a choice with no defects listed when it isn't selected?** No, unless it's a location that holds a selected one.
-- **Are "Plumbing" and "plumbing" one trade?** No. Names are compared exactly, apart from spaces at their ends, so a stray spelling shows as a choice of its own.
-- **Can a defect have several trades or contractors?** No. It has one trade, one status, at most one contractor, and one location or more.
-- **How deep can a location nest?** 32 levels. Its cost grows with the square of its depth, so with no limit, one bad row could leave a store too large to load.
-- **Should an open session notice that its snapshot has been damaged on the disk?** No (rule 7). It would have to read the whole store for every query, which is what a session is there to avoid. Any other command reports the damage.
+None.
 
 ## Rules that must always hold
 1. The count beside a choice is the number of defects that I get if I choose it alone in its category and keep my other filters.
@@ -24,6 +18,11 @@ The spec leaves these open. Each has the answer that the program uses today.
 10. My existing stores give the same answers as before, even one that a crash left, and reading doesn't change them. Rule 8 covers one from its next confirmed edit or `compact`.
 
 ## Other rules
+- Choices in one category widen: a defect needs any one of them. It has to pass every category that has a choice.
+- A choice at zero that isn't selected is hidden, unless it's a place that holds a selected one.
+- Names are case-sensitive. They're compared exactly, apart from spaces at their ends, so "Plumbing" and "plumbing" are two trades.
+- A defect has one trade, one status, at most one contractor, and one location or more.
+- A location has at most 32 levels.
 - Defects are listed in the order that they were added. Amending or replacing one keeps its place.
 - A page past the last is empty, and still has the counts.
 - Choices are sorted by name, ignoring the case of A to Z, with numbers by value, so L2 comes before L10.
@@ -34,10 +33,10 @@ The spec leaves these open. Each has the answer that the program uses today.
 - An id or a name can't be blank or have a control character. A description can, and a table shows it on one line.
 - `add` and `amend` refuse a description that isn't UTF-8. One that's already stored still loads, and doesn't stop an amendment of another field.
 - `amend --location` replaces all of a defect's locations.
-- An option that takes one value can't be given twice.
+- An option that takes one value is refused if it's repeated.
 - An import is refused whole if a row is wrong or an id is on two rows. It ignores blank rows, extra columns and the case of headings.
 - Only `init` makes a store, so a mistyped folder is an error.
 - Commands on one store take turns, in no set order. An edit holds the others up until it's done. A query holds an edit up only while it reads the file's bytes, and a session holds nobody up between its queries.
 - A command that ends with a disk error, or is killed, may still have made its whole edit.
-- An edit that's logged waits for the disk three times: for its record, the file's name and the header. The first edit after a crash, or to a store in the older format, rewrites the file instead. A refused edit never changes it, and nor does an import with no rows.
+- A small edit doesn't rewrite the store, unless the log is full, the last edit was cut short or the file is in the older format. A refused edit changes no byte of it, and nor does an import with no rows.
 - What was removed or replaced stays in the file until the next snapshot, which `compact` makes at once.
