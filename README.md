@@ -50,11 +50,28 @@ D1 is in two rooms, and counts once for L2. Glazing stays in the list because it
     echo '{"status":["Open"],"page_size":5}' | facets tmp/site session
 
 - `import` adds defects, and replaces those whose ids are there already. It needs the six columns of examples/defects.csv, with semicolons between locations.
-- `session` is for a screen or another program. It keeps the store in memory, and answers each line with a line of JSON, as of the latest edit by any run. A query's fields are named like `query`'s options. It doesn't notice damage to a snapshot that it has already loaded, so run `check` for that.
+- `session` is for a screen or another program. It keeps the store in memory, and answers each line with a line of JSON, as of the latest edit by any run. A query's fields are named like `query`'s options. It doesn't reread a snapshot that it has already loaded, so run `check` to find damage there.
 - `check` compares the stored lists with the defects, and `compact` rebuilds them.
 - `--help` after a command lists its options.
 
 The exit code is 1 for a refused request, 2 for a wrong command line or a file that can't be used, and 3 for a damaged store.
+
+## Backing up and restoring
+
+A store is the one file `defects.db`, so a backup is a copy of it. Copy it while no edit is running, or let `flock` take a turn with the other commands. Then check the copy, since one that was interrupted is reported as damaged:
+
+    mkdir -p tmp/backup
+    flock --shared tmp/site cp tmp/site/defects.db tmp/backup/defects.db
+    facets tmp/backup check
+
+To restore, copy it back beside the file, and rename it into place. An open session follows.
+
+    cp tmp/backup/defects.db tmp/site/restored && sync
+    flock tmp/site mv tmp/site/restored tmp/site/defects.db && sync
+
+A file that has lost any part of a confirmed edit is reported as damaged. But **a whole earlier copy can't be told from the latest.** It opens as a sound store, without the edits that were made since, so note when each backup was taken.
+
+A store in the older format, whose file begins with `facets1`, opens as it is. The loss of its last edits isn't reported until its next edit or `compact` has rewritten it, so run `compact` on each one. After that, older versions of the program report it as damaged.
 
 ## How it works
 
@@ -65,7 +82,9 @@ Each choice has a stored, sorted list of its defects, and a place's list has eve
 
 The engine uses the lists unless the selected ones together are longer than the store.
 
-The store is one file: a snapshot of the defects and their lists, and then a checksummed log of up to 1,000 edits. Each command loads all of it. That takes about 20 ms for 12,000 defects, or 1.5 s and 1 GB of memory for 1.25 million. In a session, a query on the 12,000 takes under 3 ms.
+The store is one file: a header, a snapshot of the defects and their lists, and then a checksummed log of up to 1,000 edits. Once an edit is on the disk, the log's new length is written over the older of two marks in the header, and only then is the edit confirmed. A log that falls short of its marks is damaged. This relies on a power cut harming no bytes but those that were being written.
+
+Each command loads all of it. That takes about 20 ms for 12,000 defects, or 1.5 s and 1 GB of memory for 1.25 million. In a session, a query on the 12,000 takes under 3 ms.
 
 ## What's proved, and what's tested
 
@@ -83,27 +102,33 @@ These proofs run from a parsed query to the answer that's handed over to be prin
 Proved of the defects and lists in memory:
 
 - An edit adds, replaces or removes just the defect that it names. A rebuild loses none, and brings none back.
-- Replaying the log makes every edit in its whole records, up to the mark of its end, and no others.
+- Replaying the log makes every edit in its whole records, up to any empty one that ends an older log, and no others.
 - The lists start right, and every edit keeps them so, including those that are replayed from the log. A rebuild makes them right, whatever they were. No list has a defect twice.
 - The comparison that `check` makes finds a fault exactly when the lists aren't right.
 - A snapshot is made only from right lists. If it's restored, it gives the same defects and lists.
 
 Proved of saving:
 
-- `add`, `amend`, `remove` and `import` succeed only after the log has been written and then synced, or a new snapshot has replaced the file by a durable save. The proof takes it on trust that Stet's durable save is one.
+- `add`, `amend`, `remove` and `import` succeed only after the log and then a mark have each been written and synced, or a new snapshot has replaced the file by a durable save. The proof takes it on trust that Stet's durable save is one. If there are no edits, nothing is written.
 - Whichever way is taken, it's given all of the edits that are being committed. An append writes their whole record just after the earlier ones. No command has a third way to write a file.
-- The snapshot that `compact` makes, or that's made on recovering from a crash, has the defects that were just loaded. `init` saves only if it has found no store. `query`, `show`, `check` and `session` never write to a file.
+- A snapshot that `compact` or an edit makes has the defects that were just loaded, with just that command's edits. `init` saves only if it has found no store. `query`, `show`, `check` and `session` never write to a file.
+
+Proved of the marks, as the lengths that are read from them:
+
+- Once an edit has been marked, they refuse a log that stops before it, even if either mark or both are unreadable. A load succeeds only if the file's marks allow its log, or the file is in the older format.
+- They allow the log with or without an edit that hasn't been marked yet, and the log with it if its mark is torn.
 
 Only tested:
 
 - That the edits which are committed are the ones that the command asked for.
-- The file's bytes: that a load accepts what was written, finds its records and reads the same back. A load trusts saved lists whose checksums are good, and only `check` compares them with the defects.
-- That a confirmed edit survives, and an interrupted one is whole or absent. The tests simulate a kill, a power cut and a failing disk at each file operation, for an append, a large import, the edit that overfills the log and the first edit after a crash. They also kill real processes.
+- The file's bytes: that a load accepts what was written, finds its records and marks, and reads the same back. A load trusts saved lists whose checksums are good, and only `check` compares them with the defects.
+- That a confirmed edit survives, and an interrupted one is whole or absent. The tests simulate a kill, a power cut and a failing disk at each file operation, for an append, a large import, the edit that overfills the log, the first edit after a crash and the first to an older store. They also try runs of several faults, and kill real processes.
 - That commands take turns, and that a dozen busy readers don't keep an edit out.
-- What damage does to a command and to an open session (NOTES.md, rule 7), by changing each byte of a small store in turn, and that a session follows other runs' edits.
-- Turning a command line, JSON or CSV into a query or edits, and trimming and checking names. Of that, it's only proved that no location of more than 32 levels gets through.
+- What damage does to a command and to an open session (NOTES.md, rules 7 and 8), by changing each byte of a small store in turn, and by cutting off or overwriting each length of its end. Also that a session follows other runs' edits, and a restored copy.
+- That a store in the older format has the same answers, on a file that the older program wrote.
+- Turning a command line, JSON or CSV into a query or edits, and trimming and checking names and descriptions. Of that, it's only proved that no location of more than 32 levels gets through.
 - That the store's order is the one in which defects were added, the order of choices, the choice of plan and the output.
 
 Whole answers are also compared with a model that runs a search for each choice, on generated edits and on 37,000 defects.
 
-Checked on every load: the file's checksums, that no id is there twice, nor a name in its category, and that each list is in order and names only defects that exist. Nothing proves that the program never panics.
+Checked on every load: the file's checksums, that the log reaches its marks, that no id is there twice, nor a name in its category, and that each list is in order and names only defects that exist. Nothing proves that the program never panics.
