@@ -111,7 +111,7 @@ Proved of saving:
 
 - `add`, `amend`, `remove` and `import` succeed only after the log and then a mark have each been written and synced, or a new snapshot has replaced the file by a durable save. The proof takes it on trust that Stet's durable save is one. If there are no edits, nothing is written.
 - Whichever way is taken, it's given all of the edits that are being committed. An append writes their whole record just after the earlier ones. No command has a third way to write a file.
-- A snapshot that `compact` or an edit makes has the defects that were just loaded, with just that command's edits. `init` saves only if it has found no store. `query`, `show`, `check` and `session` never write to a file.
+- A snapshot that `compact` or an edit makes has the defects that were just loaded, with just the edits that are being committed. `init` saves only if it has found no store. `query`, `show`, `check` and `session` never write to a file.
 
 Proved of the marks, as the lengths that are read from them:
 
