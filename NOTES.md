@@ -15,7 +15,10 @@ None.
    - A session that's already open looks at the file's length, its header and its log again before each answer. If those are damaged, it ends with the same report and no answer. It doesn't reread its snapshot. So if only the snapshot has been overwritten, it doesn't notice, and goes on answering rightly from the copy that it checked. A new snapshot is checked in full.
 8. If an edit that was confirmed is missing from the file, I'm told, and never given counts without it. That's damage, however much was cut off or overwritten. A whole earlier copy that's put back isn't, even under an open session.
 9. A kill or a power cut never makes a sound store look damaged, and it needs no repair by hand.
-10. My existing stores give the same answers as before, even one that a crash left, and reading doesn't change them. Rule 8 covers one from its next confirmed edit or `compact`.
+10. My existing stores give the same answers as before, even one that a crash left, except that they have the choice "(no contractor)" at once. Reading doesn't change them. Rule 8 covers one from its next confirmed edit or `compact`.
+11. An update changes only the defects that the same query would show at that moment, all together, and only if there are as many as I expected.
+12. An export, imported into an empty store, gives just the matching defects, in order, with every field the same.
+13. When I don't filter by contractor, the contractors' counts, including "(no contractor)", add up to the total.
 
 ## Other rules
 - Choices in one category widen: a defect needs any one of them. It has to pass every category that has a choice.
@@ -28,15 +31,18 @@ None.
 - Choices are sorted by name, ignoring the case of A to Z, with numbers by value, so L2 comes before L10.
 - `--depth` only shortens the list of locations. It changes no count, and never hides a selected one.
 - A value that no defect has can be selected. It shows nothing.
-- A defect with no contractor is under no contractor choice. To filter for those, give them one such as "Unassigned".
+- Having no contractor is a choice like any other, and comes first among the contractors. A blank contractor in a filter selects it, and spaces alone are blank. A contractor who's really called "(no contractor)" or "-" is a different choice.
 - Only a location nests at its slashes. It can't have a blank part or a semicolon.
-- An id or a name can't be blank or have a control character. A description can, and a table shows it on one line.
+- An id or a name can't have a control character, or be blank unless it's a contractor. A description can, and a table shows it on one line.
 - `add` and `amend` refuse a description that isn't UTF-8. One that's already stored still loads, and doesn't stop an amendment of another field.
 - `amend --location` replaces all of a defect's locations.
 - An option that takes one value is refused if it's repeated.
 - An import is refused whole if a row is wrong or an id is on two rows. It ignores blank rows, extra columns and the case of headings.
+- An export always starts with its headings. It joins locations by `;` with no space, and ends each row with a line feed. It quotes a cell only for a comma, a double quote, a carriage return or a line feed.
+- An update judges its matches before anything changes, and changes only the fields that it sets. A match that has those values already counts toward `--expect`, but not as changed.
+- An update's new names are checked as `amend` checks them, even if nothing matches.
 - Only `init` makes a store, so a mistyped folder is an error.
 - Commands on one store take turns, in no set order. An edit holds the others up until it's done. A query holds an edit up only while it reads the file's bytes, and a session holds nobody up between its queries.
 - A command that ends with a disk error, or is killed, may still have made its whole edit.
-- A small edit doesn't rewrite the store, unless the log is full, the last edit was cut short or the file is in the older format. A refused edit changes no byte of it, and nor does an import with no rows.
+- A small edit doesn't rewrite the store, unless the log is full, the last edit was cut short or the file is in the older format. A refused edit changes no byte of it, and nor does an import with no rows or an update that changes nothing.
 - What was removed or replaced stays in the file until the next snapshot, which `compact` makes at once.
