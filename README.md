@@ -24,6 +24,7 @@ status
   [x] Open (2)
 
 contractor
+  [ ] (no contractor) (1)
   [ ] Lim Tiling (1)
 
 location
@@ -36,7 +37,7 @@ location
       [ ] Lobby (1)
 ```
 
-D1 is in two rooms, and counts once for L2. Glazing stays in the list because it's selected.
+D1 is in two rooms, and counts once for L2. Glazing stays in the list because it's selected. To choose "(no contractor)", give a blank one, as in `--contractor ''`. In JSON its value is `""`.
 
 ## Commands
 

@@ -9,6 +9,9 @@ pub type Category = trade | status | contractor | location
 // size. The spec has no limit, but without one a single row could leave a store too large to load.
 const max_levels = 32
 
+// The choice for defects that have no contractor. No real name is blank, so none can clash with it.
+pub const no_contractor = ""
+
 // A defect as someone typed it. A blank contractor means that there's none yet.
 pub data Draft {
   id: Text,
@@ -73,13 +76,21 @@ fn clean_location(typed: Str) -> Text {
   cleaned
 }
 
+fn clean_contractor(typed: Str) -> Text? {
+  if unicode.trim(typed).is_empty() { none } else { clean_name(Category.contractor.name, typed) }
+}
+
 pub fn clean_id(typed: Str) -> Text { clean_name("id", typed) }
 
 // Returns a value as it's stored. Filters go through this too, so that they match what was saved.
 pub fn Category.clean(self, typed: Str) -> Text {
   claim if succeeds { level(self, result) <= max_levels }
 
-  if self is :location { clean_location(typed) } else { clean_name(@name, typed) }
+  match self {
+    :trade | :status => clean_name(@name, typed)
+    :contractor => clean_contractor(typed) else no_contractor
+    :location => clean_location(typed)
+  }
 }
 
 // Whether `value` is `choice` itself or a place inside it, so "A/L1" takes in "A/L1/Bath" but not
@@ -102,7 +113,7 @@ pub spec fn is_under(defect: Defect, category: Category, choice: [u8]) -> Bool {
   match category {
     :trade => defect.trade == choice
     :status => defect.status == choice
-    :contractor => defect.contractor is some(name) and name == choice
+    :contractor => (defect.contractor else no_contractor) == choice
     :location => any path in defect.locations { takes_in(category, choice, path) }
   }
 }
@@ -136,13 +147,12 @@ pub fn Defect.of(draft: Draft) -> Defect {
 
   id = clean_id(draft.id)
   if draft.locations.is_empty() { fail BadName { field: Category.location.name, flaw: :blank } }
-  is_assigned = not unicode.trim(draft.contractor).is_empty()
   Defect {
     id,
     description: unicode.trim(draft.description),
     trade: Category.trade.clean(draft.trade),
     status: Category.status.clean(draft.status),
-    contractor: if is_assigned { Category.contractor.clean(draft.contractor) } else { none },
+    contractor: clean_contractor(draft.contractor),
     locations: Set.of(draft.locations.map(typed => clean_location(typed))).keys(),
   }
 }
@@ -154,7 +164,7 @@ pub fn Defect.choices(self, category: Category) -> List<Str> {
   match category {
     :trade => [@trade[..]]
     :status => [@status[..]]
-    :contractor => if @contractor is some(name) { [name[..]] } else { [] }
+    :contractor => if @contractor is some(name) { [name[..]] } else { [no_contractor] }
     :location => @locations.flat_map(path => category.lineage(path))
   }
 }

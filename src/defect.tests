@@ -12,7 +12,13 @@ test "names are trimmed, and a location is kept once" {
 test "a defect counts under every place that holds it" {
   found = Defect.of(Draft { ..leak(), locations: ["大厦/L1/Bath", "B"] })
   expect found.choices(:location).join("|") == "大厦|大厦/L1|大厦/L1/Bath|B"
-  expect found.choices(:contractor).is_empty()
+}
+
+test "a blank contractor is the choice for a defect that has none, and other blanks are refused" {
+  blank = each("", "  ", "\u{a0}")
+  expect Defect.of(leak()).choices(:contractor) == [""]
+  expect Category.contractor.clean(blank) == ""
+  expect each(Category.trade, :status, :location).clean(blank) fails BadName { flaw: :blank, .. }
 }
 
 test "only locations nest" {

@@ -1,6 +1,6 @@
 // The defects together with a facet for each category, which every edit keeps in step with them.
 import bytes { Bytes }
-import ./defect { Category, Defect, is_under }
+import ./defect { Category, Defect, is_under, no_contractor }
 import ./facet { Facet, has_at }
 import ./names { Names }
 import ./register { Edit, Register, is_left_by, is_left_by_all }
@@ -203,6 +203,20 @@ pub fn Index.into_snapshot(take self) -> Snapshot {
 
   Index { register, .. } = take self
   Snapshot { defects: register.into_defects(), facets }
+}
+
+// Adds the list of the defects that have no contractor, which an older snapshot lacks.
+pub fn Snapshot.list_unassigned(edit self) {
+  edit contractors = @facets.get(Int(Category.contractor)) else return  // `restore` refuses that.
+  if contractors.names.has(no_contractor) { return }
+  var unassigned = List<Size>()
+  for slot, found in @defects {
+    if (found.contractor else no_contractor) == no_contractor { unassigned.push(slot) }
+  }
+
+  if unassigned.is_empty() { return }
+  contractors.names.push(no_contractor)
+  contractors.lists.push(unassigned)
 }
 
 // Returns none if the snapshot's parts don't fit together.

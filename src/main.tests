@@ -66,6 +66,25 @@ test "a query shows a page, and each choice's count under the other filters" wit
   })
 }
 
+test "having no contractor is the first choice, apart from names that look like it" with scenarios {
+  plan = each("lists", "pass")
+  with_site(() => {
+    _ = output("amend D1 --contractor '(no contractor)'")
+    _ = output("amend D3 --contractor -")
+    unassigned = output("query --contractor '  ' --plan {plan}")
+    expect unassigned.starts_with("1 defect,") and unassigned.contains("\nD2 ")
+    expect unassigned.contains(
+      "contractor\n  [x] (no contractor) (1)\n  [ ] (no contractor) (1)\n  [ ] - (1)\n\n"
+    )
+
+    named = output("query --contractor '(no contractor)' --plan {plan}")
+    expect named.starts_with("1 defect,") and named.contains("\nD1 ")
+    expect output("query --contractor '' --contractor - --plan {plan}").starts_with("2 defects,")
+    expect output("query --contractor '' --status Closed --plan {plan}")
+      .contains("contractor\n  [x] (no contractor) (0)\n  [ ] - (1)\n\n")
+  })
+}
+
 test "each refusal has its message and exit code, and changes nothing" with scenarios {
   with_site(() => {
     before = output("query")
@@ -228,7 +247,7 @@ test "JSON has the page, the counts and the plan" with scenarios {
         `{"category":"trade","choices":[{"value":"Paint","count":1,"is_selected":true},`,
         `{"value":"Tiling","count":2,"is_selected":false}]},`,
         `{"category":"status","choices":[{"value":"Open","count":1,"is_selected":false}]},`,
-        `{"category":"contractor","choices":[]},`,
+        `{"category":"contractor","choices":[{"value":"","count":1,"is_selected":false}]},`,
         `{"category":"location","choices":[{"value":"A","count":1,"is_selected":false}]}],`,
         `"plan":"pass"}`,
         "\n",
@@ -442,6 +461,29 @@ test "damage to any byte before an old store's seal is reported" with scenarios 
       scenarios.write_file("site/defects.db", broken)
       expect run_command("site query").exit_code == 3
     }
+  })
+}
+
+// The program wrote this before having no contractor was a choice. In its snapshot, Lim has D1 and
+// nobody has D2 to D4. Its log takes D1 from Lim, gives D2 to Tan, removes D4 and adds D5 with
+// none.
+const unlisted_store: [u8] = embed "../test/stores/facets2.db"
+
+test "an existing store has the choice of no contractor at once, and reading doesn't change it"
+    with scenarios {
+  plan = each("lists", "pass")
+  with_site(() => {
+    scenarios.write_file("site/defects.db", unlisted_store)
+    answer = output("query --contractor '' --plan {plan}")
+    expect answer.lines()[2..5].map(line => line[..2]) == ["D1", "D3", "D5"]
+    expect answer.contains("contractor\n  [x] (no contractor) (3)\n  [ ] Tan (1)\n\n")
+    expect run_command("site session", input: `{"contractor":[""]}`).stdout
+      == output("query --json --contractor ''")
+    expect output("check") == "the lists agree with 4 defects\n"
+    expect stored_bytes() == unlisted_store
+
+    _ = output("compact")
+    expect output("query --contractor '' --plan {plan}") == answer
   })
 }
 

@@ -7,7 +7,7 @@ fn shows(sample: Sample, category: Category, value: Str) -> Bool {
   match category {
     :trade => sample.trade.name == value
     :status => sample.status.name == value
-    :contractor => sample.contractor?.name == value
+    :contractor => (sample.contractor?.name else "") == value
     :location => sample.paths().any(path => "{path}/".starts_with("{value}/"))
   }
 }
@@ -23,7 +23,7 @@ fn every_value(category: Category) -> List<Text> {
   match category {
     :trade => ["paint", "tiling", "wiring"]
     :status => ["closed", "open"]
-    :contractor => ["lim", "tan"]
+    :contractor => ["", "lim", "tan"]
     :location => ["A", "A/L1", "A/L1/Bath", "A/L1/Hall", "A/L10", "A/L10/Bath", "B", "B/L1"]
   }
 }
@@ -50,7 +50,7 @@ test "an answer is the model's, after any edits and under any plan" (
   steps: List<Step>,
   trades: [Trade?; 2],
   status: Status?,
-  contractor: Contractor?,
+  contractors: List<Contractor?>,
   places: [Place?; 2],
   plan: Plan?,
   page_size: Short,
@@ -61,7 +61,7 @@ test "an answer is the model's, after any edits and under any plan" (
   query = Query {
     trade: trades.filter_map(trade => trade.map(known => Text(known.name))),
     status: if status is some(known) { [known.name] } else { [] },
-    contractor: if contractor is some(known) { [known.name] } else { [] },
+    contractor: contractors.map(contractor => Text(contractor?.name else "")),
     location: places.filter_map(place => place.map(known => Text(known.path))),
     page_size,
     depth: depth.map(levels => Positive(levels)),
@@ -76,6 +76,10 @@ test "an answer is the model's, after any edits and under any plan" (
   expect first.counts == Category.all.map(category => model.counts(all, category, query.depth))
   expect Query { ..query, depth: none }.answer(index).counts
     == Category.all.map(category => model.counts(all, category, none))
+
+  if contractors.is_empty() {
+    expect first.counts[Int(Category.contractor)].choices.sum(choice => choice.count) == first.total
+  }
 
   var paged = List<Defect>()
   for page in 1..=first.pages {

@@ -1,7 +1,7 @@
 // Answers as text for a terminal.
 import unicode
 import ./choices { Choice }
-import ./defect { Category, Defect }
+import ./defect { Category, Defect, no_contractor }
 import ./query { Answer }
 
 pub fn defects_text(defects: [Defect]) -> Text {
@@ -23,7 +23,13 @@ pub fn defects_text(defects: [Defect]) -> Text {
 fn choice_line(category: Category, choice: Choice) -> Text {
   indent = "  ".repeat(category.lineage(choice.value).size)
   box = if choice.is_selected { "[x]" } else { "[ ]" }
-  "{indent}{box} {category.own_name(choice.value)} ({choice.count})\n"
+  name = if choice.value == no_contractor {
+    "(no contractor)"
+  } else {
+    category.own_name(choice.value)
+  }
+
+  "{indent}{box} {name} ({choice.count})\n"
 }
 
 pub fn answer_text(answer: Answer) -> Text {

@@ -173,7 +173,8 @@ fn decode(contents: [u8]) -> Store {
   Header { start, marks } = header.decode(contents) else fail Problem.damaged(0)
   payload =
     frames.first(start, contents[start.offset..]) else fail Problem.damaged(header.salt_offset)
-  snapshot = bytes.try_decode<Snapshot>(payload) else fail Problem.damaged(start.offset)
+  var snapshot = bytes.try_decode<Snapshot>(payload) else fail Problem.damaged(start.offset)
+  snapshot.list_unassigned()
   index = Index.restore(snapshot) else fail Problem.damaged(start.offset)
 
   var store = Store { index, start, end: start.after(payload) }

@@ -45,7 +45,7 @@ def import_defects(batch):
 
 def values_of(defect, category):
     if category != "location":
-        return {defect[category]} - {None}
+        return {defect[category] or ""}
     paths = [path.split("/") for path in defect["locations"]]
     return {"/".join(path[:size]) for path in paths for size in range(1, len(path) + 1)}
 
@@ -94,6 +94,7 @@ cases = [
     ({"status": ["Open"], "trade": ["Trade 3"]}, "lists"),
     ({"location": ["Blk 2/L7", "Blk 2/L7/Unit 1", "Blk 3/L1/Unit 2/Bath"]}, "lists"),
     ({"contractor": ["Nobody"], "location": ["Blk 1/L1"]}, "lists"),
+    ({"contractor": ["", "Firm 3"], "status": ["Open"]}, "lists"),
     ({"status": ["Open", "Closed"], "location": ["Blk 1", "Blk 2", "Blk 5"]}, "pass"),
     ({category: list(having[category])[:9] for category in CATEGORIES}, "pass"),
 ]
