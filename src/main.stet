@@ -7,7 +7,7 @@ import io
 import json
 import system
 import ./changes { Addition, Amendment }
-import ./query { Query }
+import ./query { Filters, Query }
 import ./register { Edit }
 import ./report
 import ./session
@@ -31,6 +31,7 @@ type Command =
   | compact                       // rewrite the store without what was removed or replaced
   | check                         // check that the stored lists agree with the defects
   | query(Query)                  // show a page of defects and all the counts
+  | export(Filters)               // print every defect that matches, as CSV
   | session                       // answer a JSON query on each line of standard input
 
 type Ids = List<Text> where it.size > 0
@@ -53,6 +54,11 @@ fn import_sheet(folder: Path, contents: [u8]) {
 fn run_query(folder: Path, request: Query, as_json: Bool) {
   answer = request.answer(store.open(folder).index)
   io.write_stdout(if as_json { "{json.encode(answer)}\n" } else { report.answer_text(answer) })
+}
+
+fn export_sheet(folder: Path, filters: Filters) {
+  matches = filters.matches(store.open(folder).index)
+  io.write_stdout(sheet.write(matches))
 }
 
 fn show(folder: Path, id: Str, as_json: Bool) {
@@ -78,7 +84,7 @@ fn run(options: Options) {
   claim never uses files except [files.read, io.lock, io.make_folders, store.save, store.append]
 
   // Looking at a store never changes it.
-  claim if options.command is :query(_) | :show(_) | :check | :session {
+  claim if options.command is :query(_) | :export(_) | :show(_) | :check | :session {
     store.save never called and store.append never called
   }
 
@@ -93,6 +99,7 @@ fn run(options: Options) {
     :compact => store.compact(folder)
     :check => check_store(folder)
     :query(request) => run_query(folder, request, options.json)
+    :export(filters) => export_sheet(folder, filters)
     :session => session.run(folder)
   }
 }

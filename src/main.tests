@@ -201,6 +201,41 @@ test "an import with no rows leaves the store's bytes as they are" with scenario
   })
 }
 
+test "an export has each match once, in order, and always has the headings" with scenarios {
+  with_site(() => {
+    before = stored_bytes()
+    expect output("export --location A/L2/Bath --location A") == """
+      id,description,trade,status,contractor,locations
+      D1,Hollow tiles,Tiling,Open,Lim,A/L2/Bath;A/L2/Hall
+      D2,,Paint,Open,,A/L10
+
+      """
+    expect output("export --contractor '' --status Closed") == "{walk_csv.lines()[0]}\n"
+    expect stored_bytes() == before
+  })
+}
+
+test "an export refuses a bad name, and a query's other options" with scenarios {
+  with_site(() => {
+    expect run_command("site export --trade ' '") == refusal(1, "the trade can't be blank")
+    for option in ["--page 1", "--page-size 1", "--depth 1", "--plan pass"] {
+      expect run_command("site export {option}") is CommandResult { exit_code: 2, stdout: "", .. }
+    }
+  })
+}
+
+test "an export imports into an empty store as the same defects, from an old store too"
+    with scenarios {
+  saved = each(old_store, unlisted_store)
+  with_site(() => {
+    scenarios.write_file("site/defects.db", saved)
+    expect run_command("copy init").exit_code == 0
+    expect run_command("copy import -", input: output("export")).exit_code == 0
+    expect run_command("copy query --json").stdout == output("query --json")
+    expect stored_bytes() == saved
+  })
+}
+
 test "a location that's absurdly deep is refused, wherever it's given" with scenarios {
   with_site(() => {
     before = output("query")
@@ -294,7 +329,7 @@ test "a damaged snapshot stops every new run, while an open session still answer
     damage_description()
     damaged = stored_bytes()
     for action in Action.all { expect run_command(action.arguments) == damage_at(8) }
-    for command in ["show D1", "check", "session"] {
+    for command in ["show D1", "check", "export", "session"] {
       expect run_command("site {command}", input: "\{}\n") == damage_at(8)
     }
 
@@ -361,7 +396,7 @@ test "a store that has lost its last edits is reported by every command" with sc
     expect report.exit_code == 3 and report.stdout == ""
     expect report.stderr.starts_with("facets: the store is damaged")
     for action in Action.all { expect run_command(action.arguments) == report }
-    for command in ["show D60", "session"] {
+    for command in ["show D60", "export", "session"] {
       expect run_command("site {command}", input: "\{}\n") == report
     }
 
@@ -512,7 +547,7 @@ test "the help is printed whole, with no store" with scenarios {
 }
 
 test "a reader that goes away ends the tool quietly with 141" with scenarios {
-  command = each("query", "--help")
+  command = each("query", "export", "--help")
   with_site(() => {
     process = start_command("site {command}")
     process.close_output()

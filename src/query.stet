@@ -12,7 +12,7 @@ pub type Positive = Int where it >= 1, "has to be at least 1"
 pub data Query {
   trade: List<Text> = [],       // show this trade
   status: List<Text> = [],      // show this status
-  contractor: List<Text> = [],  // show this contractor
+  contractor: List<Text> = [],  // show this contractor, or '' for none
   location: List<Text> = [],    // show what's in this place, such as "Blk 1/L2"
   page: Positive = 1,           // which page to show
   page_size: Positive = 20,     // how many defects a page has
@@ -22,6 +22,16 @@ pub data Query {
 
 pub Query is cli.Cli { plan as "--plan" }
 pub Query is Json
+
+// A query's filters, for a command that takes every match and not a page of them.
+pub data Filters {
+  trade: List<Text> = [],       // match this trade
+  status: List<Text> = [],      // match this status
+  contractor: List<Text> = [],  // match this contractor, or '' for none
+  location: List<Text> = [],    // match what's in this place, such as "Blk 1/L2"
+}
+
+pub Filters is cli.Cli
 
 pub data Counts { category: Category, choices: List<Choice> }
 
@@ -169,6 +179,14 @@ pub fn Query.answer(self, index: Index) -> Answer {
     plan,
   }
 }
+
+// Returns the query that shows every match on its first page.
+fn Filters.query(self) -> Query {
+  Filters { trade, status, contractor, location } = self
+  Query { trade, status, contractor, location, page_size: Int.max_value(), depth: 1 }
+}
+
+pub fn Filters.matches(self, index: Index) -> List<Defect> { @query().answer(index).defects }
 
 // A count never misleads: someone who picks a listed choice in place of that category's others gets
 // just as many defects as the number beside it, whatever page, depth and plan they then ask for.

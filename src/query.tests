@@ -89,6 +89,15 @@ test "an answer is the model's, after any edits and under any plan" (
   }
 
   expect paged == expected
+
+  filters = Filters {
+    trade: query.trade,
+    status: query.status,
+    contractor: query.contractor,
+    location: query.location,
+  }
+
+  expect filters.matches(index) == expected
 }
 
 fn flat() -> Index {

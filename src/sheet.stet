@@ -1,4 +1,4 @@
-// Reads defects from a CSV file.
+// Reads and writes defects as CSV.
 import csv
 import unicode
 import ./defect { Defect, Draft }
@@ -97,4 +97,32 @@ fn next_filled(edit rows: csv.Reader) -> Bool {
   }
 
   false
+}
+
+pub fn write(defects: [Defect]) -> Text {
+  var text = "id,description,trade,status,contractor,locations\n"
+  for found in defects {
+    locations = found.locations.join(";")
+    cells: [Str; 6] = [
+      found.id,
+      found.description,
+      found.trade,
+      found.status,
+      found.contractor else "",
+      locations,
+    ]
+    text.add(cells.map(cell => written_cell(cell)).join(","))
+    text.push('\n')
+  }
+
+  text
+}
+
+// A `csv.Writer` would also quote a cell that starts with a byte-order mark.
+fn written_cell(cell: Str) -> Text {
+  if cell.bytes.any(byte => byte is ',' | '"' | '\r' | '\n') {
+    `"` + cell.replace(`"`, `""`) + `"`
+  } else {
+    cell
+  }
 }

@@ -1,3 +1,5 @@
+import arrays
+
 const heading = "id,description,trade,status,contractor,locations\n"
 
 fn complaint(text: [u8]) -> Text {
@@ -73,4 +75,67 @@ test "a damaged file is read or refused, without a panic" (position: u16, new_by
   at = Int(position) % input.size
   if new_byte is some(byte) { input[at] = byte } else { input.truncate(at) }
   _ = complaint(input)
+}
+
+fn described(id: Str, description: Str) -> Defect {
+  Defect.of(Draft { id, description, trade: "T", status: "S", locations: ["B", "A/L1"] })
+}
+
+test "a cell is quoted only for a comma, a double quote or a line break" {
+  (description, cell) = each(
+    ("a,b", `"a,b"`),
+    (`12"`, `"12"""`),
+    ("a\rb", "\"a\rb\""),
+    ("a\nb", "\"a\nb\""),
+    ("=1; 'a'\tb", "=1; 'a'\tb"),
+    ("\u{feff}a", "\u{feff}a"),
+    ("", ""),
+  )
+  expect write([described("007", description)]) == "{heading}007,{cell},T,S,,B;A/L1\n"
+}
+
+// What CSV, a spreadsheet or an import might treat specially.
+table Hazard      | text: Str {
+  letter          | "a"
+  comma           | ","
+  quote           | `"`
+  apostrophe      | "'"
+  formula         | "="
+  backslash       | `\`
+  space           | " "
+  wide_space      | "\u{3000}"
+  byte_order_mark | "\u{feff}"
+}
+
+type Word = [Hazard; 3]
+type Break = cr | lf | cr_lf | other(Char)
+
+fn spelled(word: Word) -> Text { word.map(hazard => hazard.text).join("") }
+
+test "what's written reads back with every field the same" (rows: List<([Word; 7], [Break; 2])>) {
+  var defects = List<Defect>()
+  for (words, breaks) in rows {
+    [id, description, trade, status, contractor, block, room] =
+      arrays.map(words, word => spelled(word))
+    gap = breaks.map(own => match own {
+      :cr => Text("\r")
+      :lf => "\n"
+      :cr_lf => "\r\n"
+      :other(letter) => "{letter}"
+    })
+
+    draft = Draft {
+      id,
+      description: description + gap.join("") + description,
+      trade,
+      status,
+      contractor,
+      locations: ["{block}/{room}", room],
+    }
+
+    found = Defect.of(draft) catch defect.BadName(_) { continue }
+    if defects.all(other => other.id != found.id) { defects.push(found) }
+  }
+
+  expect read(write(defects)) == defects
 }

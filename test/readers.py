@@ -37,5 +37,5 @@ def edit_beside(arguments):
 rows = "".join(f"D{n},,Trade {n % 12},Open,,Blk {n % 7}/L{n % 20}/Bath\n" for n in range(30_000))
 run("init")
 run("import", "-", input="id,description,trade,status,contractor,locations\n" + rows, text=True)
-for reading in [["query"], ["show", "D1"], ["check"], ["session"]]:
+for reading in [["query"], ["show", "D1"], ["check"], ["export"], ["session"]]:
     edit_beside(reading)

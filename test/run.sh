@@ -21,6 +21,7 @@ if [ -c /dev/full ]; then
   loses_output query
   loses_output show D1
   loses_output check
+  loses_output export
   echo '{}' | loses_output session
   echo id,description,trade,status,contractor,locations | loses_output import -
   loses_output --help
