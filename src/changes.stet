@@ -1,10 +1,16 @@
 // Turns what a coordinator asks for into edits, or refuses it.
 import cli
 import system
-import ./defect { Defect, Draft }
+import ./defect { Defect, Draft, NewNames }
+import ./index { Index }
+import ./query { Filters }
 import ./register { Edit, Register }
 
-pub type Refusal = taken(id: Text) | unknown(id: Text) | description_not_utf8
+pub type Refusal =
+  | taken(id: Text)
+  | unknown(id: Text)
+  | description_not_utf8
+  | unexpected_total(matched: Size, expected: Total)
 
 pub Refusal is Shown {
   fn text(self) -> Text {
@@ -12,6 +18,8 @@ pub Refusal is Shown {
       :taken(id) => "there's already a defect {id}"
       :unknown(id) => "there's no defect {id}"
       :description_not_utf8 => "the description isn't UTF-8"
+      :unexpected_total(matched, expected) =>
+        "nothing was updated: {matched} matched, not the {expected} expected"
     }
   }
 }
@@ -75,3 +83,33 @@ pub fn amend(register: Register, id: Str, fields: Amendment) -> Edit {
 }
 
 pub fn remove(register: Register, id: Str) -> Edit { :remove(find(register, id).id) }
+
+pub type Total = Int where it >= 0, "has to be at least 0"
+
+pub data Update {
+  set_trade: Text?,
+  set_status: Text?,
+  set_contractor: Text?,  // '' leaves them with none
+  expected: Total,        // refuse unless this many defects match
+}
+  where set_trade is not none or set_status is not none or set_contractor is not none,
+    "--set-trade, --set-status or --set-contractor is needed"
+
+pub Update is cli.Cli { expected as "--expect N" }
+
+// Returns an edit for each match that doesn't have the new names already.
+pub fn update(index: Index, filters: Filters, request: Update) -> List<Edit> {
+  names = NewNames.of(request.set_trade, request.set_status, request.set_contractor)
+  matches = filters.matches(index)
+  if matches.size != request.expected {
+    fail Refusal.unexpected_total(matches.size, request.expected)
+  }
+
+  var edits = List<Edit>()
+  for current in take matches {
+    renamed = current.with_names(names)
+    if renamed != current { edits.push(:put(renamed)) }
+  }
+
+  edits
+}

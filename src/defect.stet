@@ -157,6 +157,32 @@ pub fn Defect.of(draft: Draft) -> Defect {
   }
 }
 
+// Checked and trimmed names to give to defects. A field that's none is left as it is.
+pub type NewNames {
+  pub readonly trade: Text?,
+  pub readonly status: Text?,
+  pub readonly contractor: Text?,  // This can be `no_contractor`.
+}
+
+pub fn NewNames.of(trade: Text?, status: Text?, contractor: Text?) -> NewNames {
+  NewNames {
+    trade: trade.map(typed => Category.trade.clean(typed)),
+    status: status.map(typed => Category.status.clean(typed)),
+    contractor: contractor.map(typed => Category.contractor.clean(typed)),
+  }
+}
+
+pub fn Defect.with_names(self, names: NewNames) -> Defect {
+  var renamed = self
+  if names.trade is some(name) { renamed.trade = name }
+  if names.status is some(name) { renamed.status = name }
+  if names.contractor is some(name) {
+    renamed.contractor = if name == no_contractor { none } else { name }
+  }
+
+  renamed
+}
+
 // Returns the choices that show this defect. A floor is there once for each of its tagged rooms.
 pub fn Defect.choices(self, category: Category) -> List<Str> {
   claim every choice: Text { result.has(choice) == is_under(self, category, choice) }

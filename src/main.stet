@@ -6,7 +6,7 @@ import cli
 import io
 import json
 import system
-import ./changes { Addition, Amendment }
+import ./changes { Addition, Amendment, Update }
 import ./query { Filters, Query }
 import ./register { Edit }
 import ./report
@@ -26,6 +26,7 @@ type Command =
   | import(file: cli.FileOrDash)  // add or replace the defects in a CSV file, all or none
   | add(id: Text, Addition)       // add a defect
   | amend(id: Text, Amendment)    // change some of a defect's fields
+  | update(Filters, Update)       // change every defect that matches, all or none
   | remove(ids: Ids)              // remove defects, all or none
   | show(id: Text)                // show one defect
   | compact                       // rewrite the store without what was removed or replaced
@@ -43,12 +44,25 @@ fn import_sheet(folder: Path, contents: [u8]) {
 
   defects = sheet.read(contents)
   var replaced = 0
-  store.change(folder, register => {
-    replaced = defects.count(defect => register.get(defect.id) is not none)
+  store.change(folder, index => {
+    replaced = defects.count(defect => index.register.get(defect.id) is not none)
     defects.map(defect => Edit.put(defect))
   })
 
   io.write_stdout("{defects.size - replaced} added, {replaced} replaced\n")
+}
+
+fn update(folder: Path, filters: Filters, request: Update) {
+  claim before io.write_stdout(_) { store.change returned _ }
+
+  var changed = 0
+  store.change(folder, index => {
+    edits = changes.update(index, filters, request)
+    changed = edits.size
+    edits
+  })
+
+  io.write_stdout("{request.expected} matched, {changed} changed\n")
 }
 
 fn run_query(folder: Path, request: Query, as_json: Bool) {
@@ -77,7 +91,8 @@ fn check_store(folder: Path) {
 
 fn run(options: Options) {
   // No command reports an edit that the store didn't confirm, or has another way to write.
-  claim if succeeds and options.command is :import(_) | :add(_, _) | :amend(_, _) | :remove(_) {
+  claim if succeeds
+      and options.command is :import(_) | :add(_, _) | :amend(_, _) | :update(_, _) | :remove(_) {
     store.change returned _
   }
 
@@ -92,9 +107,10 @@ fn run(options: Options) {
   match options.command {
     :init => store.create(folder)
     :import(file) => import_sheet(folder, io.reader_or_stdin(file.path()).read_all())
-    :add(id, fields) => store.change(folder, register => [changes.add(register, id, fields)])
-    :amend(id, fields) => store.change(folder, register => [changes.amend(register, id, fields)])
-    :remove(ids) => store.change(folder, register => ids.map(id => changes.remove(register, id)))
+    :add(id, fields) => store.change(folder, index => [changes.add(index.register, id, fields)])
+    :amend(id, fields) => store.change(folder, index => [changes.amend(index.register, id, fields)])
+    :update(filters, request) => update(folder, filters, request)
+    :remove(ids) => store.change(folder, index => ids.map(id => changes.remove(index.register, id)))
     :show(id) => show(folder, id, options.json)
     :compact => store.compact(folder)
     :check => check_store(folder)

@@ -236,6 +236,68 @@ test "an export imports into an empty store as the same defects, from an old sto
   })
 }
 
+test "an update changes each match once, as judged before the change" with scenarios {
+  with_site(() => {
+    expect output("update --status Open --location A --set-status Closed --expect 2")
+      == "2 matched, 2 changed\n"
+    expect output("update --set-trade ' Paint ' --set-contractor '' --expect 3")
+      == "3 matched, 2 changed\n"
+    expect output("export").lines()[1..] == [
+      "D1,Hollow tiles,Paint,Closed,,A/L2/Bath;A/L2/Hall",
+      "D2,,Paint,Closed,,A/L10",
+      "D3,,Paint,Closed,,B",
+    ]
+    expect output("show D1 --json").contains(`"contractor":null`)
+  })
+}
+
+test "an update that's refused or changes nothing leaves the store's bytes as they are"
+    with scenarios {
+  (options, outcome) = each(
+    (
+      "--location A/L2/Bath --set-trade Tiling --expect 1",
+      CommandResult { stdout: "1 matched, 0 changed\n" },
+    ),
+    (
+      "--trade Doors --set-status Done --expect 0",
+      CommandResult { stdout: "0 matched, 0 changed\n" },
+    ),
+    (
+      "--trade Tiling --set-status Done --expect 0",
+      refusal(1, "nothing was updated: 2 matched, not the 0 expected"),
+    ),
+    (
+      "--trade Tiling --set-status Done --expect 3",
+      refusal(1, "nothing was updated: 2 matched, not the 3 expected"),
+    ),
+    ("--trade Doors --set-trade '' --expect 0", refusal(1, "the trade can't be blank")),
+    ("--trade Doors --set-status ' ' --expect 0", refusal(1, "the status can't be blank")),
+    (
+      "--trade Doors --set-contractor 'a\tb' --expect 0",
+      refusal(1, "the contractor can't have a control character"),
+    ),
+    ("--status '' --set-status Done --expect 0", refusal(1, "the status can't be blank")),
+    ("--set-status Done", refusal(2, "--expect is needed (see --help)")),
+    ("--set-status Done --expect -1", refusal(2, "--expect: has to be at least 0 (see --help)")),
+    (
+      "--expect 3",
+      refusal(2, "--set-trade, --set-status or --set-contractor is needed (see --help)"),
+    ),
+    (
+      "--set-status A --set-status B --expect 3",
+      refusal(2, "--set-status was given twice (see --help)"),
+    ),
+  )
+  with_site(() => {
+    // The last two are an old store, and one that a crash left.
+    for before in [stored_bytes(), copy old_store, copy old_store[..old_seal - 1]] {
+      scenarios.write_file("site/defects.db", before)
+      expect run_command("site update {options}") == outcome
+      expect stored_bytes() == before
+    }
+  })
+}
+
 test "a location that's absurdly deep is refused, wherever it's given" with scenarios {
   with_site(() => {
     before = output("query")
@@ -294,7 +356,13 @@ test "a session answers each line as it comes, and sees other runs' edits" with 
   with_site(() => {
     process = start_command("site session")
     var expected = ""
-    for command in ["check", "amend D2 --status Closed", "compact", "remove D3"] {
+    for command in [
+      "check",
+      "amend D2 --status Closed",
+      "compact",
+      "remove D3",
+      "update --set-status Closed --expect 2",
+    ] {
       _ = output(command)
       expected += output("query --json --status Closed")
       process.type_text(`{"status":["Closed"]}` + "\n")
@@ -561,6 +629,8 @@ table Action  | arguments: Str {
   add_same_id | "site add D4 --trade Doors --status Open --location C"
   close       | "site amend D1 --status Closed"
   move        | "site amend D1 --location B/L1"
+  close_all   | "site update --status Open --set-status Closed --expect 2"
+  assign      | "site update --contractor '' --set-contractor Ong --expect 1"
   remove      | "site remove D1 D3"
   compact     | "site compact"
   load        | "site import walk.csv"

@@ -15,7 +15,7 @@ import ./defect { Defect }
 import ./frames { Place }
 import ./header { Header, Mark, Marks }
 import ./index { Index, Misfiled, Snapshot }
-import ./register { Edit, Register, is_left_by_all }
+import ./register { Edit, is_left_by_all }
 
 // Every run replays the log, so a change that would take it past this makes a snapshot instead.
 const max_logged_edits = 1000
@@ -92,7 +92,7 @@ fn Store.unread_log(self, folder: Path) -> (Marks?, List<u8>)? {
 }
 
 // Makes the edits that `decide` returns, all or none. No other run changes the store in between.
-pub fn change<E>(folder: Path, decide: fn(Register) -> List<Edit> fails E) {
+pub fn change<E>(folder: Path, decide: fn(Index) -> List<Edit> fails E) {
   claim if succeeds { Store.commit returned _ }
 
   // The edits are made to the store that was just loaded, so a new snapshot loses nothing of it.
@@ -102,7 +102,7 @@ pub fn change<E>(folder: Path, decide: fn(Register) -> List<Edit> fails E) {
 
   _lock = lock(folder, shared: false)
   store = load(folder)
-  edits = decide(store.index.register)
+  edits = decide(store.index)
   store.commit(folder, edits)
 }
 
