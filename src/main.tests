@@ -298,6 +298,80 @@ test "an update that's refused or changes nothing leaves the store's bytes as th
   })
 }
 
+const estate_csv = """
+  id,description,trade,status,contractor,locations
+  D1,"Hollow tiles, two rooms",Tiling,Open,,Blk 1/L2/Bath; Blk 1/L2/Hall
+  D2,Dripping tap,Plumbing,Open,-,Blk 1/L2/Bath
+  D3,"Chipped 12"" tile
+  by the door",Tiling,In progress,Lim,Blk 1/L2/Hall
+  D4,Stained grout,Tiling,Open,,Blk 1/L3;Blk 1/L2
+  D5,Cracked pane,Glazing,Open,,Blk 2
+  D6,Loose skirting,Tiling,Closed,Tan,Blk 1/L2
+
+  """
+
+test "a coordinator finds unassigned work, hands it out and exports the list" with scenarios {
+  scenarios.run(main, autostart: false, files: [("defects.csv", estate_csv)], () => {
+    _ = output("init")
+    expect output("import defects.csv") == "6 added, 0 replaced\n"
+    expect run_command("site update --trade Tiling --set-status Closed")
+      == refusal(2, "--expect is needed (see --help)")
+
+    hand_out = "update --contractor '' --contractor Lim --location 'Blk 1/L2' "
+      + "--set-contractor ' Lim ' --set-status 'In progress'"
+    expect run_command("site {hand_out} --expect 4")
+      == refusal(1, "nothing was updated: 3 matched, not the 4 expected")
+    expect output("query --contractor '' --status Open --depth 1") == """
+      3 defects, page 1 of 1
+      ID  TRADE    STATUS  CONTRACTOR  LOCATIONS                     DESCRIPTION
+      D1  Tiling   Open    -           Blk 1/L2/Bath; Blk 1/L2/Hall  Hollow tiles, two rooms
+      D4  Tiling   Open    -           Blk 1/L3; Blk 1/L2            Stained grout
+      D5  Glazing  Open    -           Blk 2                         Cracked pane
+
+      trade
+        [ ] Glazing (1)
+        [ ] Tiling (2)
+
+      status
+        [x] Open (3)
+
+      contractor
+        [x] (no contractor) (3)
+        [ ] - (1)
+
+      location
+        [ ] Blk 1 (2)
+        [ ] Blk 2 (1)
+
+      """
+
+    expect output("{hand_out} --expect 3") == "3 matched, 2 changed\n"
+    expect output("export --contractor Lim --contractor ''") == """
+      id,description,trade,status,contractor,locations
+      D1,"Hollow tiles, two rooms",Tiling,In progress,Lim,Blk 1/L2/Bath;Blk 1/L2/Hall
+      D3,"Chipped 12"" tile
+      by the door",Tiling,In progress,Lim,Blk 1/L2/Hall
+      D4,Stained grout,Tiling,In progress,Lim,Blk 1/L3;Blk 1/L2
+      D5,Cracked pane,Glazing,Open,,Blk 2
+
+      """
+
+    asked = `{"trade":["Tiling"],"contractor":[""],"depth":1,"plan":"lists"}` + "\n"
+    answer = [
+      `{"total":0,"page":1,"pages":0,"defects":[],"counts":[`,
+      `{"category":"trade","choices":[{"value":"Glazing","count":1,"is_selected":false},`,
+      `{"value":"Tiling","count":0,"is_selected":true}]},`,
+      `{"category":"status","choices":[]},`,
+      `{"category":"contractor","choices":[{"value":"","count":0,"is_selected":true},`,
+      `{"value":"Lim","count":3,"is_selected":false},`,
+      `{"value":"Tan","count":1,"is_selected":false}]},`,
+      `{"category":"location","choices":[]}],"plan":"lists"}`,
+      "\n",
+    ].join("")
+    expect run_command("site session", input: asked) == CommandResult { stdout: answer }
+  })
+}
+
 test "a location that's absurdly deep is refused, wherever it's given" with scenarios {
   with_site(() => {
     before = output("query")
@@ -641,6 +715,13 @@ test "two commands at once act as if one ran after the other" (first: Action, se
   with_site(() => check_concurrent(first.arguments, second.arguments, reads: ["site query"]))
 }
 
+test "no edit comes between an update's counting and its change" with scenarios {
+  other = each(Action.add, :close, :close_all, :remove)
+  with_site(() => check_concurrent(Action.close_all.arguments, other.arguments, reads: [
+    "site query",
+  ]))
+}
+
 test "whatever fails, a command happens completely or not at all" (action: Action) with scenarios {
   with_site(() => check_all_or_nothing(action.arguments, reads: ["site query"], ignored_files: [
     "site/defects.db",
@@ -650,6 +731,7 @@ test "whatever fails, a command happens completely or not at all" (action: Actio
 // The ways in which an edit comes to replace the whole file.
 table Rewrite   | arguments: Str {
   large_import  | "site import many.csv"
+  large_update  | "site update --status S --set-status Done --expect 500"
   full_log      | "site remove D1 D3"
   after_a_crash | "site remove D1 D3"
 }
@@ -665,6 +747,10 @@ fn Rewrite.prepare(self) {
   room = 1000 - 3  // The site's three defects are in the log.
   match self {
     :large_import => write_many_csv(room + 1)
+    :large_update => {
+      write_many_csv(500)  // The log has room for these once, but not twice.
+      _ = output("import many.csv")
+    }
     :full_log => {
       write_many_csv(room - 1)
       _ = output("import many.csv")
@@ -688,6 +774,7 @@ test "each rewrite makes a new snapshot, and its edit outlasts a power cut" with
     expect stored_bytes().le64(8) != salt
     expect output("check") == match rewrite {
       :large_import => "the lists agree with 1,000 defects\n"
+      :large_update => "the lists agree with 502 defects\n"
       :full_log => "the lists agree with 996 defects\n"
       :after_a_crash => "the lists agree with 1 defect\n"
     }

@@ -22,16 +22,21 @@ def start_import(trade, size, status):
     return subprocess.Popen([*SITE, "import", f"{trade}.csv"], stdout=subprocess.DEVNULL)
 
 
+def start_update(trade, size, status):
+    arguments = ["update", "--trade", trade, "--set-status", status, "--expect", str(size)]
+    return subprocess.Popen([*SITE, *arguments], stdout=subprocess.DEVNULL)
+
+
 def write_and_kill(trade, size):
-    """Each import gives all of one trade's defects a new status, so a partial one would show."""
+    """Each edit gives all of one trade's defects a new status, so a partial one would show."""
     rng = random.Random(size)
     began = time.monotonic()
     assert start_import(trade, size, "first").wait() == 0
     usual = time.monotonic() - began
     before = {"first": size}
-    for turn in range(60):
+    for turn, start in enumerate([start_import, start_update] * 60):
         wanted = {f"turn {turn}": size}
-        writer = start_import(trade, size, f"turn {turn}")
+        writer = start(trade, size, f"turn {turn}")
         time.sleep(rng.uniform(0, 2 * usual + 0.01))
         writer.kill()
         exit_code = writer.wait()

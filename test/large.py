@@ -1,9 +1,11 @@
 #!/usr/bin/env python3
 """Compares the built program's answers on a large site with a search for each choice.
+Then it makes updates, and compares what's exported after each.
 
 The number of defects can be given as an argument.
 """
 import csv
+import io
 import json
 import os
 import random
@@ -31,7 +33,7 @@ def new_defect(number):
 
 
 def run(*arguments):
-    subprocess.run([PROGRAM, "site", *arguments], check=True, stdout=subprocess.DEVNULL)
+    return subprocess.check_output([PROGRAM, "site", *arguments], text=True)
 
 
 def import_defects(batch):
@@ -71,6 +73,24 @@ def check(filters, answer):
         assert {c["value"] for c in counts["choices"] if c["is_selected"]} == set(selected)
 
 
+def check_update(filters, names):
+    matches = [d for d in defects.values() if all(v in values_of(d, c) for c, v in filters.items())]
+    changed = sum(each != {**each, **names} for each in matches)
+    options = [f"--{category}={value}" for category, value in filters.items()]
+    options += [f"--set-{field}={name or ''}" for field, name in names.items()]
+    summary = run("update", *options, f"--expect={len(matches)}")
+    assert summary == f"{len(matches)} matched, {changed} changed\n", (filters, summary)
+    for each in matches:
+        each.update(names)
+
+    exported = [
+        {**row, "contractor": row["contractor"] or None, "locations": row["locations"].split(";")}
+        for row in csv.DictReader(io.StringIO(run("export")))
+    ]
+    assert exported == list(defects.values()), filters
+    run("check")
+
+
 # The first two imports make snapshots, and the later edits stay in the log.
 defects = {}
 run("init")
@@ -106,3 +126,8 @@ for filters, planned in cases:
     assert [answer["plan"] for answer in answers] == [planned, "lists", "pass"], filters
     for answer in answers:
         check(filters, answer)
+
+# The first update stays in the log, and the others make snapshots.
+check_update({"location": "Blk 2/L7/Unit 1"}, {"status": "Closed", "contractor": None})
+check_update({"contractor": ""}, {"contractor": "Firm 3"})
+check_update({}, {"trade": "Trade 1"})
