@@ -5,6 +5,7 @@ import ./defect { Defect, Draft, NewNames }
 import ./index { Index }
 import ./query { Filters }
 import ./register { Edit, Register }
+import ./selection { shown_by, shows }
 
 pub type Refusal =
   | taken(id: Text)
@@ -97,16 +98,48 @@ pub data Update {
 
 pub Update is cli.Cli { expected as "--expect N" }
 
+fn Update.names(self) -> NewNames { NewNames.of(@set_trade, @set_status, @set_contractor) }
+
 // Returns an edit for each match that doesn't have the new names already.
 pub fn update(index: Index, filters: Filters, request: Update) -> List<Edit> {
-  names = NewNames.of(request.set_trade, request.set_status, request.set_contractor)
+  // It's refused just for a bad name, or if the query's total isn't the one that's expected.
+  claim if index.is_filed() {
+    succeeds
+      == (request.names() succeeds
+        and filters.selected() returns selected
+        and shown_by(selected, index.register.slots).size == request.expected)
+  }
+
+  // It removes nothing, and replaces just the defects that the query shows and the names change.
+  claim if succeeds {
+    every change in result { change is :put(_) }
+  }
+
+  claim if succeeds and index.is_filed() {
+    every new: Defect {
+      result.has(:put(new)) == any current: Defect {
+        index.register.holds(current)
+          and shows(filters.selected(), current)
+          and new == current.with_names(request.names())
+          and new != current
+      }
+    }
+  }
+
+  names = request.names()
   matches = filters.matches(index)
   if matches.size != request.expected {
     fail Refusal.unexpected_total(matches.size, request.expected)
   }
 
   var edits = List<Edit>()
-  for current in take matches {
+  spec matched = matches
+  for done, current in take matches {
+    invariant every new: Defect {
+      edits.has(:put(new))
+        == any earlier in matched[..done] { new == earlier.with_names(names) and new != earlier }
+    }
+
     renamed = current.with_names(names)
     if renamed != current { edits.push(:put(renamed)) }
   }

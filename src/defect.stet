@@ -86,6 +86,11 @@ pub fn clean_id(typed: Str) -> Text { clean_name("id", typed) }
 pub fn Category.clean(self, typed: Str) -> Text {
   claim if succeeds { level(self, result) <= max_levels }
 
+  // A blank contractor means none, and no other does.
+  claim if self is :contractor {
+    (succeeds and result == no_contractor) == unicode.trim(typed).is_empty()
+  }
+
   match self {
     :trade | :status => clean_name(@name, typed)
     :contractor => clean_contractor(typed) else no_contractor
@@ -173,6 +178,14 @@ pub fn NewNames.of(trade: Text?, status: Text?, contractor: Text?) -> NewNames {
 }
 
 pub fn Defect.with_names(self, names: NewNames) -> Defect {
+  claim result.id == @id and result.description == @description and result.locations == @locations
+  claim result.trade == (names.trade else @trade) and result.status == (names.status else @status)
+  claim if names.contractor == no_contractor {
+    result.contractor is none
+  } else {
+    result.contractor == (names.contractor else @contractor)
+  }
+
   var renamed = self
   if names.trade is some(name) { renamed.trade = name }
   if names.status is some(name) { renamed.status = name }

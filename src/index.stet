@@ -1,5 +1,6 @@
 // The defects together with a facet for each category, which every edit keeps in step with them.
 import bytes { Bytes }
+import ./ascending { ascends }
 import ./defect { Category, Defect, is_under, no_contractor }
 import ./facet { Facet, has_at }
 import ./names { Names }
@@ -205,15 +206,49 @@ pub fn Index.into_snapshot(take self) -> Snapshot {
   Snapshot { defects: register.into_defects(), facets }
 }
 
-// Adds the list of the defects that have no contractor, which an older snapshot lacks.
-pub fn Snapshot.list_unassigned(edit self) {
-  edit contractors = @facets.get(Int(Category.contractor)) else return  // `restore` refuses that.
-  if contractors.names.has(no_contractor) { return }
-  var unassigned = List<Size>()
-  for slot, found in @defects {
-    if (found.contractor else no_contractor) == no_contractor { unassigned.push(slot) }
+spec fn are_unassigned(slots: [Size], defects: [Defect]) -> Bool {
+  ascends(slots) and every slot: Size {
+    slots.has(slot) == (slot < defects.size and is_under(defects[slot], :contractor, no_contractor))
+  }
+}
+
+fn unassigned_slots(defects: [Defect]) -> List<Size> {
+  claim are_unassigned(result, defects)
+
+  var slots = List<Size>()
+  for slot, found in defects {
+    invariant are_unassigned(slots, defects[..slot])
+
+    if (found.contractor else no_contractor) == no_contractor { slots.push(slot) }
   }
 
+  slots
+}
+
+// Adds the list of the defects that have no contractor, which an older snapshot lacks.
+pub fn Snapshot.list_unassigned(edit self) {
+  claim @defects == old @defects and @facets.size == old @facets.size
+  claim every own, earlier in old @facets {
+    if own == Int(Category.contractor)
+        and not earlier.names.has(no_contractor)
+        and any found in @defects { is_under(found, :contractor, no_contractor) } {
+      @facets[own].names == earlier.names + [no_contractor]
+        and @facets[own].lists.last() is some(added)
+        and @facets[own].lists == earlier.lists + [added]
+        and are_unassigned(added, @defects)
+    } else {
+      @facets[own] == earlier
+    }
+  }
+
+  // A snapshot that was made from right lists needs nothing more.
+  claim every saved: Index {
+    if saved.is_filed() and (old self).is_of(saved) { @is_of(saved) }
+  }
+
+  edit contractors = @facets.get(Int(Category.contractor)) else return  // `restore` refuses that.
+  if contractors.names.has(no_contractor) { return }
+  unassigned = unassigned_slots(@defects)
   if unassigned.is_empty() { return }
   contractors.names.push(no_contractor)
   contractors.lists.push(unassigned)

@@ -186,7 +186,25 @@ fn Filters.query(self) -> Query {
   Query { trade, status, contractor, location, page_size: Int.max_value(), depth: 1 }
 }
 
-pub fn Filters.matches(self, index: Index) -> List<Defect> { @query().answer(index).defects }
+pub fn Filters.selected(self) -> List<Set<Text>> { @query().selected() }
+
+pub fn Filters.matches(self, index: Index) -> List<Defect> {
+  claim succeeds == (@selected() succeeds)
+
+  // They're all the defects that the query would show, in its order.
+  claim if succeeds and index.is_filed() {
+    shown = shown_by(@selected(), index.register.slots)
+    result.size == shown.size and every at, found in result { shown[at] == found }
+  }
+
+  claim if succeeds and index.is_filed() {
+    every found: Defect {
+      result.has(found) == (index.register.holds(found) and selection.shows(@selected(), found))
+    }
+  }
+
+  @query().answer(index).defects
+}
 
 // A count never misleads: someone who picks a listed choice in place of that category's others gets
 // just as many defects as the number beside it, whatever page, depth and plan they then ask for.
@@ -203,5 +221,18 @@ pub proof fn count_comes_true(index: Index, query: Query, next: Query, own: Size
       and next.selected() returns after
       and picks(before, own, choice.value, after) {
     selection.picking_shows_the_count(before, own, choice.value, after, index.register.slots)
+  }
+}
+
+// With no filter on contractors, their counts leave out no defect, and have none twice.
+pub proof fn contractors_add_up(index: Index, query: Query) {
+  require index.is_filed(), query.contractor.is_empty()
+  claim if query.answer(index) returns answer {
+    answer.counts[Int(Category.contractor)].choices.sum(choice => choice.count) == answer.total
+  }
+
+  if query.answer(index) returns answer and query.selected() returns selected {
+    listed = answer.counts[Int(Category.contractor)].choices
+    selection.contractors_share_the_total(listed, selected, index.register.slots)
   }
 }

@@ -1,8 +1,8 @@
 // What a user's choices should show, going only by the defects' own fields, and why a search of the
 // facets gives just that. `selected` has the chosen names for each of `Category.all`.
 import ./ascending { ascends }
-import ./choices { count_beside }
-import ./defect { Category, Defect, is_under }
+import ./choices { Choice, count_beside, has_no_repeat, is_listed }
+import ./defect { Category, Defect, is_under, no_contractor }
 import ./facet { Facet }
 import ./index { Index, is_slot_filed, is_tagged }
 import ./names { Names }
@@ -60,6 +60,46 @@ pub proof fn picking_shows_the_count(
   claim shown_by(next, slots).size == count_for(selected, own, name, slots)
 
   prove every entry in slots { shows(next, entry) == would_show(selected, own, name, entry) }
+}
+
+pub proof fn contractors_share_the_total(
+  listed: [Choice],
+  selected: [Set<Text>],
+  slots: [Defect?],
+) {
+  spec own = Int(Category.contractor)
+
+  require selected.size == Category.all.size, selected[own].is_empty(), has_no_repeat(listed)
+  require every name: Text {
+    if count_for(selected, own, name, slots) > 0 { is_listed(listed, name) }
+  }
+
+  decreases slots.size
+
+  claim listed.sum(choice => count_for(selected, own, choice.value, slots))
+    == shown_by(selected, slots).size
+
+  if slots.size > 0 {
+    last = slots[slots.size - 1]
+    rest = slots[..slots.size - 1]
+    contractors_share_the_total(listed, selected, rest)
+    prove listed.sum(choice => count_for(selected, own, choice.value, slots))
+      == listed.sum(choice => count_for(selected, own, choice.value, rest))
+        + listed.count(choice => would_show(selected, own, choice.value, last))
+
+    // The last defect is under just one contractor if it's shown, and otherwise under none.
+    if last is some(found) and shows(selected, last) {
+      name = found.contractor else no_contractor
+      prove would_show(selected, own, name, last)
+      prove is_listed(listed, name)
+      prove listed.count(choice => choice.value == name) == 1
+      prove every choice in listed {
+        would_show(selected, own, choice.value, last) == (choice.value == name)
+      }
+    } else {
+      prove every choice in listed { not would_show(selected, own, choice.value, last) }
+    }
+  }
 }
 
 // Each filter lets through the same defects as the names that it was made from.
