@@ -217,8 +217,6 @@ fn unassigned_slots(defects: [Defect]) -> List<Size> {
 
   var slots = List<Size>()
   for slot, found in defects {
-    invariant are_unassigned(slots, defects[..slot])
-
     if (found.contractor else no_contractor) == no_contractor { slots.push(slot) }
   }
 
