@@ -66,6 +66,26 @@ test "a query shows a page, and each choice's count under the other filters" wit
   })
 }
 
+test "no contractor is counted under the other filters, so the contractors add up" with scenarios {
+  rows = """
+    id,description,trade,status,contractor,locations
+    D1,Hollow tiles,Tiling,Open,Lim,Blk 1/L2/Bath;Blk 1/L2/Hall
+    D2,Dripping tap,Plumbing,Open,Tan,Blk 1/L2/Bath
+    D3,Slow drain,plumbing,Open,Tan,Blk 1/L3
+    D4,Cracked pane,Glazing,Closed,,Blk 2
+    """
+  scenarios.run(main, autostart: false, files: [("defects.csv", rows)], () => {
+    _ = output("init")
+    _ = output("import defects.csv")
+    _ = output("add D5 --trade Tiling --status Open --location 'Blk 2' --description 'Café 漏水'")
+    answer = output("query --trade Plumbing --trade Tiling --status Open")
+    expect answer.starts_with("3 defects,")
+    expect answer.contains(
+      "contractor\n  [ ] (no contractor) (1)\n  [ ] Lim (1)\n  [ ] Tan (1)\n\n"
+    )
+  })
+}
+
 test "having no contractor is the first choice, apart from names that look like it" with scenarios {
   plan = each("lists", "pass")
   with_site(() => {
