@@ -1,7 +1,7 @@
 # Notes
 
 ## Open questions
-None.
+- Should an import accept a location of more than 32 levels, for rule 12's sake? Only a store from before that limit can have one. For now it's exported as it is, and importing that file is refused whole, with the line, until the location is amended.
 
 ## Rules that must always hold
 1. The count beside a choice is the number of defects that I get if I choose it alone in its category and keep my other filters.
@@ -39,10 +39,11 @@ None.
 - An option that takes one value is refused if it's repeated.
 - An import is refused whole if a row is wrong or an id is on two rows. It ignores blank rows, extra columns and the case of headings.
 - An export always starts with its headings. It joins locations by `;` with no space, and ends each row with a line feed. It quotes a cell only for a comma, a double quote, a carriage return or a line feed.
+- `--json` belongs to the whole program and not to `query`, so `export` and `update` ignore it, as `check` does.
 - An update judges its matches before anything changes, and changes only the fields that it sets. A match that has those values already counts toward `--expect`, but not as changed.
 - An update's new names are checked as `amend` checks them, even if nothing matches.
 - Only `init` makes a store, so a mistyped folder is an error.
 - Commands on one store take turns, in no set order. An edit holds the others up until it's done. A query holds an edit up only while it reads the file's bytes, and a session holds nobody up between its queries.
-- A command that ends with a disk error, or is killed, may still have made its whole edit.
+- A command that ends with a disk error, or is killed, may still have made its whole edit. An update that's run again and changes nothing writes nothing, so it doesn't confirm that edit. The next edit or `compact` does.
 - A small edit doesn't rewrite the store, unless the log is full, the last edit was cut short or the file is in the older format. A refused edit changes no byte of it, and nor does an import with no rows or an update that changes nothing.
 - What was removed or replaced stays in the file until the next snapshot, which `compact` makes at once.

@@ -44,6 +44,8 @@ D1 is in two rooms, and counts once for L2. Glazing stays in the list because it
     facets tmp/site query --location 'Blk 1/L2' --page 2 --page-size 1 --depth 2 --json
     facets tmp/site add D6 --trade Doors --status Open --location 'Blk 2/L3/Hall' --description Sticks
     facets tmp/site amend D6 --status Closed --contractor 'Tan Joinery'
+    facets tmp/site update --trade Tiling --contractor '' --set-contractor 'Lim Tiling' --expect 1
+    facets tmp/site export --contractor 'Lim Tiling' --status Open > tmp/lim.csv
     facets tmp/site show D6
     facets tmp/site remove D5 D6
     facets tmp/site check
@@ -51,6 +53,8 @@ D1 is in two rooms, and counts once for L2. Glazing stays in the list because it
     echo '{"status":["Open"],"page_size":5}' | facets tmp/site session
 
 - `import` adds defects, and replaces those whose ids are there already. It needs the six columns of examples/defects.csv, with semicolons between locations.
+- `export` takes `query`'s four filters, and prints every match as CSV that `import` reads. Cells aren't altered, so a spreadsheet may take one that starts with `=` for a formula.
+- `update` takes the same filters, and gives every match a `--set-trade`, `--set-status` or `--set-contractor`, as one edit. `--expect` is the total that you saw, and it's refused if a different number match by then. With no filter, every defect matches.
 - `session` is for a screen or another program. It keeps the store in memory, and answers each line with a line of JSON, as of the latest edit by any run. A query's fields are named like `query`'s options. It doesn't reread a snapshot that it has already loaded, so run `check` to find damage there.
 - `check` compares the stored lists with the defects, and `compact` rebuilds them.
 - `--help` after a command lists its options.
@@ -74,6 +78,8 @@ A file that has lost any part of a confirmed edit is reported as damaged. But **
 
 A store in the older format, whose file begins with `facets1`, opens as it is. The loss of its last edits isn't reported until its next edit or `compact` has rewritten it, so run `compact` on each one. After that, older versions of the program report it as damaged.
 
+A store from before "(no contractor)" was a choice has it at once, since a load adds the missing list in memory. The next snapshot saves that list, which an older version's `check` takes for a wrong one.
+
 ## How it works
 
 Each choice has a stored, sorted list of its defects, and a place's list has everything inside it. There are two plans, and `--plan` forces one:
@@ -85,20 +91,29 @@ The engine uses the lists unless the selected ones together are longer than the 
 
 The store is one file: a header, a snapshot of the defects and their lists, and then a checksummed log of up to 1,000 edits. Once an edit is on the disk, the log's new length is written over the older of two marks in the header, and only then is the edit confirmed. A log that falls short of its marks is damaged. This relies on a power cut harming no bytes but those that were being written.
 
-Each command loads all of it. That takes about 20 ms for 12,000 defects, or 1.5 s and 1 GB of memory for 1.25 million. In a session, a query on the 12,000 takes under 3 ms.
+Each command loads all of it. That takes about 20 ms for 12,000 defects, or 1.5 s and 1 GB of memory for 1.25 million. In a session, a query on the 12,000 takes under 3 ms. Updating all 1.25 million takes about as long as importing them, which is 3 to 4 s, and 1.5 GB.
 
 ## What's proved, and what's tested
 
-The lists are *right* when each defect is on those of its own trade, status, contractor and locations, and of every place that holds one of those, and on no others. A removed defect is on none.
+The lists are *right* when each defect is on those of its own trade, status, contractor or "(no contractor)" and locations, and of every place that holds one of those, and on no others. A removed defect is on none.
 
 Proved of an answer, under either plan, if the lists are right:
 
 - The total, the number of pages and the page itself are those of the defects whose own fields pass the filters, in the store's order and once each. A removed defect is never among them.
 - Each count is the number of defects that its choice would show alone in its category, with the other filters kept. So a defect counts once for a floor, and picking a choice gives a total that equals its count.
 - A category lists exactly its selected choices, the places that hold them, and each choice within `--depth` that would show a defect. Each is there once, and just the selected ones are marked.
+- With no filter on contractors, their counts, including "(no contractor)", add up to the total.
 - The engine refuses a query only if it refuses one of its names.
 
 These proofs run from a parsed query to the answer that's handed over to be printed. They take whatever the trimming and checking of a name gives.
+
+Proved of `export` and `update`, if the lists are right:
+
+- The matches are all the defects whose own fields pass the filters, in the store's order and once each, as in a query.
+- An update's edits are worked out just if its names are accepted and it has as many matches as were expected.
+- Those edits replace each match that the new names would change, and no other defect. They change only the fields that are set.
+
+These run from a parsed command to the defects that are handed over to be written as CSV, or the edits that are handed over to be committed. They too take whatever the trimming and checking of names gives.
 
 Proved of the defects and lists in memory:
 
@@ -107,12 +122,13 @@ Proved of the defects and lists in memory:
 - The lists start right, and every edit keeps them so, including those that are replayed from the log. A rebuild makes them right, whatever they were. No list has a defect twice.
 - The comparison that `check` makes finds a fault exactly when the lists aren't right.
 - A snapshot is made only from right lists. If it's restored, it gives the same defects and lists.
+- The list that's added to an older snapshot has just its defects with no contractor, and nothing else in it changes.
 
 Proved of saving:
 
-- `add`, `amend`, `remove` and `import` succeed only after the log and then a mark have each been written and synced, or a new snapshot has replaced the file by a durable save. The proof takes it on trust that Stet's durable save is one. If there are no edits, nothing is written.
+- `add`, `amend`, `update`, `remove` and `import` succeed only after the log and then a mark have each been written and synced, or a new snapshot has replaced the file by a durable save. The proof takes it on trust that Stet's durable save is one. If there are no edits, nothing is written.
 - Whichever way is taken, it's given all of the edits that are being committed. An append writes their whole record just after the earlier ones. No command has a third way to write a file.
-- A snapshot that `compact` or an edit makes has the defects that were just loaded, with just the edits that are being committed. `init` saves only if it has found no store. `query`, `show`, `check` and `session` never write to a file.
+- A snapshot that `compact` or an edit makes has the defects that were just loaded, with just the edits that are being committed. `init` saves only if it has found no store. `query`, `export`, `show`, `check` and `session` never write to a file.
 
 Proved of the marks, as the lengths that are read from them:
 
@@ -123,13 +139,14 @@ Only tested:
 
 - That the edits which are committed are the ones that the command asked for.
 - The file's bytes: that a load accepts what was written, finds its records and marks, and reads the same back. A load trusts saved lists whose checksums are good, and only `check` compares them with the defects.
-- That a confirmed edit survives, and an interrupted one is whole or absent. The tests simulate a kill, a power cut and a failing disk at each file operation, for an append, a large import, the edit that overfills the log, the first edit after a crash and the first to an older store. They also try runs of several faults, and kill real processes.
-- That commands take turns, and that a dozen busy readers don't keep an edit out.
+- That a confirmed edit survives, and an interrupted one is whole or absent. The tests simulate a kill, a power cut and a failing disk at each file operation, for an append, a large import or update, the edit that overfills the log, the first edit after a crash and the first to an older store. They also try runs of several faults, and kill real processes.
+- That commands take turns, so no edit comes between an update's counting and its change, and that a dozen busy readers don't keep an edit out.
 - What damage does to a command and to an open session (NOTES.md, rules 7 and 8), by changing each byte of a small store in turn, and by cutting off or overwriting each length of its end. Also that a session follows other runs' edits, and a restored copy.
-- That a store in the older format has the same answers, on a file that the older program wrote.
-- Turning a command line, JSON or CSV into a query or edits, and trimming and checking names and descriptions. Of that, it's only proved that no location of more than 32 levels gets through.
+- That older stores have the same answers, and the choice of no contractor, on files that older programs wrote.
+- An export's CSV, and that importing it gives the same defects.
+- Turning a command line, JSON or CSV into a query or edits, and trimming and checking names and descriptions. Of that, it's only proved that no location of more than 32 levels gets through, and that just a blank contractor means "(no contractor)".
 - That the store's order is the one in which defects were added, the order of choices, the choice of plan and the output.
 
-Whole answers are also compared with a model that runs a search for each choice, on generated edits and on 37,000 defects.
+Whole answers are also compared with a model that runs a search for each choice, on generated edits and on 37,000 defects. Updates and exports are compared with models in the same two ways.
 
 Checked on every load: the file's checksums, that the log reaches its marks, that no id is there twice, nor a name in its category, and that each list is in order and names only defects that exist. Nothing proves that the program never panics.
