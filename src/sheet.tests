@@ -1,5 +1,3 @@
-import arrays
-
 const heading = "id,description,trade,status,contractor,locations\n"
 
 fn complaint(text: [u8]) -> Text {
@@ -116,7 +114,7 @@ test "what's written reads back with every field the same" (rows: List<([Word; 7
   var defects = List<Defect>()
   for (words, breaks) in rows {
     [id, description, trade, status, contractor, block, room] =
-      arrays.map(words, word => spelled(word))
+      words.map(word => spelled(word)) else panic("there are seven words")
     gap = breaks.map(own => match own {
       :cr => Text("\r")
       :lf => "\n"
