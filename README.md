@@ -144,7 +144,7 @@ Only tested:
 - What damage does to a command and to an open session (NOTES.md, rules 7 and 8), by changing each byte of a small store in turn, and by cutting off or overwriting each length of its end. Also that a session follows other runs' edits, and a restored copy.
 - That older stores have the same answers, and the choice of no contractor, on files that older programs wrote.
 - An export's CSV, and that importing it gives the same defects.
-- Turning a command line, JSON or CSV into a query or edits, and trimming and checking names and descriptions. Of that, it's only proved that no location of more than 32 levels gets through, and that just a blank contractor means "(no contractor)".
+- Turning a command line, JSON or CSV into a query or edits, and trimming and checking names and descriptions. Of that, it's only proved that no location of more than 32 levels gets through, and that a filter selects "(no contractor)" just by a blank one.
 - That the store's order is the one in which defects were added, the order of choices, the choice of plan and the output.
 
 Whole answers are also compared with a model that runs a search for each choice, on generated edits and on 37,000 defects. Updates and exports are compared with models in the same two ways.
