@@ -1,7 +1,7 @@
 # Notes
 
 ## Open questions
-- Should an import accept a location of more than 32 levels, for rule 12's sake? Only a store from before that limit can have one. For now it's exported as it is, and importing that file is refused whole, with the line, until the location is amended.
+- Should `--inside` hide a selected location that's outside its branch? The ticket lists only the branch, but SPEC.md and rule 3 keep a selected choice visible. For now it stays listed, with the places that hold it, as it does under `--depth`.
 
 ## Rules that must always hold
 1. The count beside a choice is the number of defects that I get if I choose it alone in its category and keep my other filters.
@@ -17,8 +17,9 @@
 9. A kill or a power cut never makes a sound store look damaged, and it needs no repair by hand.
 10. My existing stores give the same answers as before, even one that a crash left, except that they have the choice "(no contractor)" at once. Reading doesn't change them. Rule 8 covers one from its next confirmed edit or `compact`.
 11. An update changes only the defects that the same query would show at that moment, all together, and only if there are as many as I expected.
-12. An export, imported into an empty store, gives just the matching defects, in order, with every field the same.
+12. An export, imported into an empty store, gives just the matching defects, in order, with every field the same, so long as no location has more than 32 levels. Only a store from before that limit can have a deeper one. It's exported as it is, and importing that file is refused whole, with the line.
 13. When I don't filter by contractor, the contractors' counts, including "(no contractor)", add up to the total.
+14. `--inside` never changes a count, the total or the page, and never adds a line to the list.
 
 ## Other rules
 - Choices in one category widen: a defect needs any one of them. It has to pass every category that has a choice.
@@ -30,6 +31,8 @@
 - A page past the last is empty, and still has the counts.
 - Choices are sorted by name, ignoring the case of A to Z, with numbers by value, so L2 comes before L10.
 - `--depth` only shortens the list of locations. It changes no count, and never hides a selected one.
+- `--inside` keeps just the listed locations that are its place, hold it or are inside it, and those that are selected or hold a selected one. So its own place is hidden at zero or below `--depth`, like any other, and the places that hold it can be listed even if no defect has it.
+- The place for `--inside` is trimmed and checked as a `--location` is, with the same messages.
 - A value that no defect has can be selected. It shows nothing.
 - Having no contractor is a choice like any other, and comes first among the contractors. A blank contractor in a filter selects it, and spaces alone are blank. A contractor who's really called "(no contractor)" or "-" is a different choice.
 - Only a location nests at its slashes. It can't have a blank part or a semicolon.
