@@ -1,8 +1,29 @@
 // Which choices an answer lists for a category, and in what order.
-import ./defect { Category, level, takes_in }
+import ./defect { Category, is_within, level, takes_in }
 import ./names { Names }
 
 pub data Choice { value: Text, count: Int, is_selected: Bool }
+
+// How much of the tree of locations to list: so many levels from the top, of one place's branch.
+pub data Reach { depth: Int?, inside: Text? }
+
+// A place's branch has the place, those that hold it and those inside it.
+spec fn is_in_reach(category: Category, name: [u8], reach: Reach) -> Bool {
+  (reach.depth is not some(most) or level(category, name) <= most)
+    and if category is :location and reach.inside is some(place) {
+      takes_in(category, name, place) or takes_in(category, place, name)
+    }
+}
+
+fn Reach.covers(self, category: Category, name: Str) -> Bool {
+  claim result == is_in_reach(category, name, self)
+
+  if category is :location and @inside is some(place) {
+    if not is_within(name, place) and not is_within(place, name) { return false }
+  }
+
+  @depth is not some(most) or category.lineage(name).size <= most
+}
 
 // A name that no defect has ever had is in no list, so its count is 0.
 pub spec fn count_beside(name: [u8], names: Names, counts: [Int]) -> Int {
@@ -17,16 +38,16 @@ fn count_of(name: Str, names: Names, counts: [Int]) -> Int {
 }
 
 // The selected choices are listed, with the places that hold them, and so is each other choice that
-// would show a defect and is at most `depth` levels deep.
+// would show a defect and is in reach.
 pub spec fn is_due(
   category: Category,
   name: [u8],
   count: Int,
   selected: Set<Text>,
-  depth: Int?,
+  reach: Reach,
 ) -> Bool {
   (any chosen in selected { takes_in(category, name, chosen) })
-    or (count > 0 and (depth is not some(most) or level(category, name) <= most))
+    or (count > 0 and is_in_reach(category, name, reach))
 }
 
 pub spec fn is_listed(listed: [Choice], name: [u8]) -> Bool {
@@ -43,7 +64,7 @@ pub fn visible(
   names: Names,
   counts: [Int],
   selected: Set<Text>,
-  depth: Int?,
+  reach: Reach,
 ) -> List<Choice> {
   proved require counts.size == names.list.size
 
@@ -59,12 +80,12 @@ pub fn visible(
 
   claim every name: Text {
     is_listed(result, name)
-      == is_due(category, name, count_beside(name, names, counts), selected, depth)
+      == is_due(category, name, count_beside(name, names, counts), selected, reach)
   }
 
   claim has_no_repeat(result)
 
-  values = in_order(category, due_names(category, names, counts, selected, depth))
+  values = in_order(category, due_names(category, names, counts, selected, reach))
   listed = values.map(value => Choice {
     value,
     count: count_of(value, names, counts),
@@ -90,11 +111,11 @@ fn due_names(
   names: Names,
   counts: [Int],
   selected: Set<Text>,
-  depth: Int?,
+  reach: Reach,
 ) -> Set<Text> {
   proved require counts.size == names.list.size
   claim every name: Text {
-    result.has(name) == is_due(category, name, count_beside(name, names, counts), selected, depth)
+    result.has(name) == is_due(category, name, count_beside(name, names, counts), selected, reach)
   }
 
   var shown = with_holders(category, selected)
@@ -103,15 +124,11 @@ fn due_names(
     invariant every other: Text {
       shown.has(other)
         == (pinned.has(other) or any done in 0..number {
-          names.list[done] == other
-            and counts[done] > 0
-            and (depth is not some(most) or level(category, other) <= most)
+          names.list[done] == other and counts[done] > 0 and is_in_reach(category, other, reach)
         })
     }
 
-    if counts[number] > 0 and (depth is not some(most) or category.lineage(name).size <= most) {
-      shown.add(name)
-    }
+    if counts[number] > 0 and reach.covers(category, name) { shown.add(name) }
   }
 
   shown

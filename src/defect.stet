@@ -108,6 +108,12 @@ pub spec fn takes_in(category: Category, choice: [u8], value: [u8]) -> Bool {
       and value[..choice.size] == choice)
 }
 
+pub fn is_within(path: Str, place: Str) -> Bool {
+  claim result == takes_in(:location, place, path)
+
+  path.starts_with(place) and (path.size == place.size or path[place.size] == '/')
+}
+
 // A block is at level 1, its floors are at 2, and so on.
 pub spec fn level(category: Category, choice: [u8]) -> Int {
   if category is :location { 1 + choice.count(byte => byte == '/') } else { 1 }

@@ -1,7 +1,7 @@
 // Answers a query in names: a page of defects, and the choices in each category with their counts.
 import cli
 import json { Json }
-import ./choices { Choice, count_beside, has_no_repeat, is_due, is_listed }
+import ./choices { Choice, Reach, count_beside, has_no_repeat, is_due, is_listed }
 import ./defect { Category, Defect }
 import ./index { Index }
 import ./planner { Plan }
@@ -17,10 +17,11 @@ pub data Query {
   page: Positive = 1,           // which page to show
   page_size: Positive = 20,     // how many defects a page has
   depth: Positive? = none,      // count locations only this many levels down
+  inside: Text? = none,         // list only this place's branch of the locations
   plan: Plan? = none,           // force the way that it's worked out
 }
 
-pub Query is cli.Cli { plan as "--plan" }
+pub Query is cli.Cli { inside as "--inside PLACE", plan as "--plan" }
 pub Query is Json
 
 // A query's filters, for a command that takes every match and not a page of them.
@@ -82,6 +83,19 @@ fn cleaned(category: Category, typed: [Text]) -> Set<Text> {
   Set.of(typed.map(value => category.clean(value)))
 }
 
+fn Query.reach(self) -> Reach {
+  // The place is cleaned as a location in a filter is.
+  claim succeeds == (@inside is not some(typed) or Category.location.clean(typed) succeeds)
+  claim if succeeds {
+    result.depth == @depth and match @inside {
+      some(typed) => result.inside == Category.location.clean(typed)
+      none => result.inside is none
+    }
+  }
+
+  Reach { depth: @depth, inside: @inside.map(typed => Category.location.clean(typed)) }
+}
+
 // Pages count from 1, and any past the last is empty.
 fn page_of(slots: [Size], page: Positive, page_size: Positive) -> [Size] {
   claim result.size == max(0, min(page_size, slots.size - (page - 1) * page_size))
@@ -105,6 +119,7 @@ spec fn Query.has_right_choices(
   self,
   listed: [Choice],
   selected: [Set<Text>],
+  reach: Reach,
   own: Int,
   slots: [Defect?],
 ) -> Bool {
@@ -120,14 +135,14 @@ spec fn Query.has_right_choices(
         name,
         count_for(selected, own, name, slots),
         selected[own],
-        @depth,
+        reach,
       )
     }
 }
 
 pub fn Query.answer(self, index: Index) -> Answer {
   // It refuses only a name that can't be cleaned.
-  claim succeeds == (@selected() succeeds)
+  claim succeeds == (@selected() succeeds and @reach() succeeds)
 
   // The page and the totals are those of the defects whose own fields pass the filters.
   claim if succeeds and index.is_filed() {
@@ -138,11 +153,12 @@ pub fn Query.answer(self, index: Index) -> Answer {
   claim if succeeds and index.is_filed() {
     result.counts.size == Category.all.size and every own, counts in result.counts {
       counts.category == Category.all[own]
-        and @has_right_choices(counts.choices, @selected(), own, index.register.slots)
+        and @has_right_choices(counts.choices, @selected(), @reach(), own, index.register.slots)
     }
   }
 
   selected = @selected()
+  reach = @reach()
   filters = selection.filters_for(selected, index)
   slot_count = index.register.slots.size
   plan = @plan else planner.choose(planner.selected_entries(index.facets, filters), slot_count)
@@ -173,7 +189,7 @@ pub fn Query.answer(self, index: Index) -> Answer {
       .map(slot => index.register.slots[slot] else panic("the gaps were dropped")),
     counts: List.filled_by(Category.all.size, own => {
       category = Category.all[own]
-      listed = choices.visible(category, index.names[own], found.counts[own], selected[own], @depth)
+      listed = choices.visible(category, index.names[own], found.counts[own], selected[own], reach)
       Counts { category, choices: listed }
     }),
     plan,

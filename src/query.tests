@@ -28,15 +28,20 @@ fn every_value(category: Category) -> List<Text> {
   }
 }
 
-fn Selection.counts(self, all: [Sample], category: Category, depth: Int?) -> Counts {
+fn Selection.counts(self, all: [Sample], category: Category, depth: Int?, inside: Text?) -> Counts {
   selected = @values[Int(category)]
   var listed = List<Choice>()
   for value in every_value(category) {
     var alone = copy self
     alone.values[Int(category)] = [value]
     count = alone.results(all).size
-    is_in_reach = depth is not some(most) or value.split('/').count() <= most
-    if (count > 0 and is_in_reach) or selected.any(path => "{path}/".starts_with("{value}/")) {
+    is_in_depth = depth is not some(most) or value.split('/').count() <= most
+    is_in_branch = category != :location
+      or inside is not some(place)
+      or "{place}/".starts_with("{value}/")
+      or value.starts_with("{place}/")
+    if (count > 0 and is_in_depth and is_in_branch)
+        or selected.any(path => "{path}/".starts_with("{value}/")) {
       listed.push(Choice { value, count, is_selected: selected.has(value) })
     }
   }
@@ -55,6 +60,7 @@ test "an answer is the model's, after any edits and under any plan" (
   plan: Plan?,
   page_size: Short,
   depth: Short?,
+  inside: Place?,
 ) {
   var index = Index.new()
   for step in steps { index.apply(step.change()) }
@@ -65,6 +71,7 @@ test "an answer is the model's, after any edits and under any plan" (
     location: places.filter_map(place => place.map(known => Text(known.path))),
     page_size,
     depth: depth.map(levels => Positive(levels)),
+    inside: inside.map(known => Text(known.path)),
     plan,
   }
 
@@ -73,9 +80,10 @@ test "an answer is the model's, after any edits and under any plan" (
   expected = model.results(all).map(sample => sample.defect())
   first = query.answer(index)
   expect first.total == expected.size
-  expect first.counts == Category.all.map(category => model.counts(all, category, query.depth))
-  expect Query { ..query, depth: none }.answer(index).counts
-    == Category.all.map(category => model.counts(all, category, none))
+  expect first.counts
+    == Category.all.map(category => model.counts(all, category, query.depth, query.inside))
+  expect Query { ..query, depth: none, inside: none }.answer(index).counts
+    == Category.all.map(category => model.counts(all, category, none, none))
 
   if contractors.is_empty() {
     expect first.counts[Int(Category.contractor)].choices.sum(choice => choice.count) == first.total
