@@ -392,6 +392,151 @@ test "a coordinator finds unassigned work, hands it out and exports the list" wi
   })
 }
 
+const floors_csv = """
+  id,description,trade,status,contractor,locations
+  D1,Hollow tiles,Tiling,Open,Lim,Blk 1/L2/Bath;Blk 1/L2/Hall
+  D2,Dripping tap,Plumbing,Closed,Tan,Blk 1/L2/Yard
+  D3,Stained grout,Tiling,Open,,Blk 1/L20/Bath
+  D4,Leaking stack,Plumbing,Open,Tan,Blk 1/L2/Bath;Blk 1/L3/Bath
+  D5,Loose tile,Tiling,Open,Lim,Blk 10/L2/Hall
+
+  """
+
+fn with_floors(scene: fn()) {
+  scenarios.run(main, autostart: false, files: [("defects.csv", floors_csv)], () => {
+    expect output("init") == ""
+    expect output("import defects.csv") == "5 added, 0 replaced\n"
+    scene()
+  })
+}
+
+test "--inside lists one branch of the locations, and filters nothing" with scenarios {
+  with_floors(() => {
+    expect output("query --status Open --inside ' Blk 1 / L2 '") == """
+      4 defects, page 1 of 1
+      ID  TRADE     STATUS  CONTRACTOR  LOCATIONS                     DESCRIPTION
+      D1  Tiling    Open    Lim         Blk 1/L2/Bath; Blk 1/L2/Hall  Hollow tiles
+      D3  Tiling    Open    -           Blk 1/L20/Bath                Stained grout
+      D4  Plumbing  Open    Tan         Blk 1/L2/Bath; Blk 1/L3/Bath  Leaking stack
+      D5  Tiling    Open    Lim         Blk 10/L2/Hall                Loose tile
+
+      trade
+        [ ] Plumbing (1)
+        [ ] Tiling (3)
+
+      status
+        [ ] Closed (1)
+        [x] Open (4)
+
+      contractor
+        [ ] (no contractor) (1)
+        [ ] Lim (2)
+        [ ] Tan (1)
+
+      location
+        [ ] Blk 1 (3)
+          [ ] L2 (2)
+            [ ] Bath (2)
+            [ ] Hall (1)
+
+      """
+  })
+}
+
+test "--depth counts from the top of the tree, even with --inside" with scenarios {
+  with_floors(() => {
+    expect output("query --location 'Blk 1/L2' --inside 'Blk 1' --depth 2") == """
+      3 defects, page 1 of 1
+      ID  TRADE     STATUS  CONTRACTOR  LOCATIONS                     DESCRIPTION
+      D1  Tiling    Open    Lim         Blk 1/L2/Bath; Blk 1/L2/Hall  Hollow tiles
+      D2  Plumbing  Closed  Tan         Blk 1/L2/Yard                 Dripping tap
+      D4  Plumbing  Open    Tan         Blk 1/L2/Bath; Blk 1/L3/Bath  Leaking stack
+
+      trade
+        [ ] Plumbing (2)
+        [ ] Tiling (1)
+
+      status
+        [ ] Closed (1)
+        [ ] Open (2)
+
+      contractor
+        [ ] Lim (1)
+        [ ] Tan (2)
+
+      location
+        [ ] Blk 1 (4)
+          [x] L2 (3)
+          [ ] L3 (1)
+          [ ] L20 (1)
+
+      """
+  })
+}
+
+test "--inside doesn't hide a selected location in another branch" with scenarios {
+  with_floors(() => {
+    expect output("query --location 'Blk 10/L2' --inside 'Blk 1/L9'")
+      .ends_with("location\n  [ ] Blk 1 (4)\n  [ ] Blk 10 (1)\n    [x] L2 (1)\n")
+  })
+}
+
+test "a session lists a branch, even of a place that no defect has" with scenarios {
+  with_floors(() => {
+    asked = [
+      `{"trade":["Plumbing"],"inside":"Blk 1/L3","page_size":1,"plan":"pass"}`,
+      "\n",
+      `{"inside":"Blk 1/L9","page":9,"plan":"lists"}`,
+      "\n",
+    ].join("")
+    answers = [
+      `{"total":2,"page":1,"pages":2,"defects":[`,
+      `{"id":"D2","description":"Dripping tap","trade":"Plumbing","status":"Closed",`,
+      `"contractor":"Tan","locations":["Blk 1/L2/Yard"]}],"counts":[`,
+      `{"category":"trade","choices":[{"value":"Plumbing","count":2,"is_selected":true},`,
+      `{"value":"Tiling","count":3,"is_selected":false}]},`,
+      `{"category":"status","choices":[{"value":"Closed","count":1,"is_selected":false},`,
+      `{"value":"Open","count":1,"is_selected":false}]},`,
+      `{"category":"contractor","choices":[{"value":"Tan","count":2,"is_selected":false}]},`,
+      `{"category":"location","choices":[{"value":"Blk 1","count":2,"is_selected":false},`,
+      `{"value":"Blk 1/L3","count":1,"is_selected":false},`,
+      `{"value":"Blk 1/L3/Bath","count":1,"is_selected":false}]}],"plan":"pass"}`,
+      "\n",
+      `{"total":5,"page":9,"pages":1,"defects":[],"counts":[`,
+      `{"category":"trade","choices":[{"value":"Plumbing","count":2,"is_selected":false},`,
+      `{"value":"Tiling","count":3,"is_selected":false}]},`,
+      `{"category":"status","choices":[{"value":"Closed","count":1,"is_selected":false},`,
+      `{"value":"Open","count":4,"is_selected":false}]},`,
+      `{"category":"contractor","choices":[{"value":"","count":1,"is_selected":false},`,
+      `{"value":"Lim","count":2,"is_selected":false},`,
+      `{"value":"Tan","count":2,"is_selected":false}]},`,
+      `{"category":"location","choices":[`,
+      `{"value":"Blk 1","count":4,"is_selected":false}]}],"plan":"lists"}`,
+      "\n",
+    ].join("")
+    expect run_command("site session", input: asked) == CommandResult { stdout: answers }
+  })
+}
+
+test "--inside takes one good place, and only in a query" with scenarios {
+  with_floors(() => {
+    before = stored_bytes()
+    expect run_command("site query --inside 'Blk 1//Bath'")
+      == refusal(1, "the location can't have a blank part between slashes")
+    expect run_command("site query --inside ''") == refusal(1, "the location can't be blank")
+    expect run_command("site query --inside 'Blk 1' --inside 'Blk 10'")
+      == refusal(2, "--inside was given twice (see --help)")
+    for command in [
+      "update --inside 'Blk 1' --set-status Closed --expect 5",
+      "export --inside 'Blk 1'",
+    ] {
+      expect run_command("site {command}") == refusal(2, "unknown option --inside (see --help)")
+    }
+
+    expect stored_bytes() == before
+  })
+}
+
 test "a location that's absurdly deep is refused, wherever it's given" with scenarios {
   with_site(() => {
     before = output("query")
@@ -403,6 +548,7 @@ test "a location that's absurdly deep is refused, wherever it's given" with scen
       expect run_command("site {command} --location {path}") == refusal(1, reason)
     }
 
+    expect run_command("site query --inside {path}") == refusal(1, reason)
     expect output("query") == before
   })
 }
@@ -688,13 +834,16 @@ test "a session reports a wrong query, and goes on" with scenarios {
   with_site(() => {
     outcome = run_command(
       "site session",
-      input: [`{"trades":[]}`, `{"page":0}`, `{"trade":[""]}`, "", `{}`].join("\n"),
+      input: [`{"trades":[]}`, `{"page":0}`, `{"trade":[""]}`, `{"inside":""}`, "", `{}`].join(
+        "\n"
+      ),
     )
     expect outcome.exit_code == 0
     expect outcome.stdout.lines() == [
       `{"error":"line 1: trades isn't allowed here. Did you mean trade?"}`,
       `{"error":"\"page\": has to be at least 1"}`,
       `{"error":"the trade can't be blank"}`,
+      `{"error":"the location can't be blank"}`,
       `{"error":"must be JSON, but is empty"}`,
       output("query --json").trim(),
     ]

@@ -73,6 +73,20 @@ def check(filters, answer):
         assert {c["value"] for c in counts["choices"] if c["is_selected"]} == set(selected)
 
 
+def check_branch(filters, whole, place):
+    line = json.dumps({**filters, "page": 2, "inside": place})
+    answer = json.loads(subprocess.check_output([PROGRAM, "site", "session"], input=line, text=True))
+    *others, locations = whole["counts"]
+    ends = [place, *filters.get("location", [])]
+    kept = [
+        choice
+        for choice in locations["choices"]
+        if choice["value"].startswith(place + "/")
+        or any((end + "/").startswith(choice["value"] + "/") for end in ends)
+    ]
+    assert answer == {**whole, "counts": [*others, {**locations, "choices": kept}]}, (filters, place)
+
+
 def check_update(filters, names):
     matches = [d for d in defects.values() if all(v in values_of(d, c) for c, v in filters.items())]
     changed = sum(each != {**each, **names} for each in matches)
@@ -126,6 +140,8 @@ for filters, planned in cases:
     assert [answer["plan"] for answer in answers] == [planned, "lists", "pass"], filters
     for answer in answers:
         check(filters, answer)
+    for place in ["Blk 2/L1", "Blk 1/L99"]:
+        check_branch(filters, answers[0], place)
 
 # The first update stays in the log, and the others make snapshots.
 check_update({"location": "Blk 2/L7/Unit 1"}, {"status": "Closed", "contractor": None})
