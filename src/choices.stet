@@ -22,7 +22,7 @@ fn Reach.covers(self, category: Category, name: Str) -> Bool {
     if not is_within(name, place) and not is_within(place, name) { return false }
   }
 
-  @depth is not some(most) or category.lineage(name).size <= most
+  @depth is not some(most) or category.level_of(name) <= most
 }
 
 // A name that no defect has ever had is in no list, so its count is 0.

@@ -119,6 +119,12 @@ pub spec fn level(category: Category, choice: [u8]) -> Int {
   if category is :location { 1 + choice.count(byte => byte == '/') } else { 1 }
 }
 
+pub fn Category.level_of(self, value: Str) -> Int {
+  claim result == level(self, value)
+
+  if self is :location { 1 + value.bytes.count(byte => byte == '/') } else { 1 }
+}
+
 // Whether choosing `choice` in its category shows a defect, going by the defect's own fields.
 pub spec fn is_under(defect: Defect, category: Category, choice: [u8]) -> Bool {
   match category {
