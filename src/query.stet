@@ -240,6 +240,57 @@ pub proof fn count_comes_true(index: Index, query: Query, next: Query, own: Size
   }
 }
 
+// Asking for a branch can only drop locations that aren't selected. It adds no choice, and changes
+// no count, nor the total or the page.
+pub proof fn inside_only_shortens(index: Index, query: Query) {
+  spec plain = Query { ..query, inside: none }
+
+  require index.is_filed()
+
+  claim if query.answer(index) returns branch and plain.answer(index) returns whole {
+    branch.total == whole.total
+      and branch.page == whole.page
+      and branch.pages == whole.pages
+      and branch.defects == whole.defects
+  }
+
+  claim if query.answer(index) returns branch and plain.answer(index) returns whole {
+    every own in 0..Category.all.size, choice in branch.counts[own].choices {
+      whole.counts[own].choices.has(choice)
+    }
+  }
+
+  claim if query.answer(index) returns branch and plain.answer(index) returns whole {
+    every own in 0..Category.all.size, choice in whole.counts[own].choices {
+      if own != Int(Category.location) or choice.is_selected {
+        branch.counts[own].choices.has(choice)
+      }
+    }
+  }
+
+  prove (plain.selected() succeeds) == (query.selected() succeeds)
+  prove plain.reach() succeeds
+  if query.answer(index) returns branch
+      and plain.answer(index) returns whole
+      and query.selected() returns selected
+      and plain.selected() returns same {
+    prove identical(selected, same)
+    prove every own in 0..Category.all.size, choice in branch.counts[own].choices {
+      is_listed(whole.counts[own].choices, choice.value)
+    } by {
+      prove is_listed(branch.counts[own].choices, choice.value)
+    }
+
+    prove every own in 0..Category.all.size, choice in whole.counts[own].choices {
+      if own != Int(Category.location) or choice.is_selected {
+        is_listed(branch.counts[own].choices, choice.value)
+      }
+    } by {
+      prove is_listed(whole.counts[own].choices, choice.value)
+    }
+  }
+}
+
 // With no filter on contractors, their counts leave out no defect, and have none twice.
 pub proof fn contractors_add_up(index: Index, query: Query) {
   require index.is_filed(), query.contractor.is_empty()
