@@ -42,6 +42,7 @@ D1 is in two rooms, and counts once for L2. Glazing stays in the list because it
 ## Commands
 
     facets tmp/site query --location 'Blk 1/L2' --page 2 --page-size 1 --depth 2 --json
+    facets tmp/site query --location 'Blk 1/L2' --status Open --inside 'Blk 1/L2'
     facets tmp/site add D6 --trade Doors --status Open --location 'Blk 2/L3/Hall' --description Sticks
     facets tmp/site amend D6 --status Closed --contractor 'Tan Joinery'
     facets tmp/site update --trade Tiling --contractor '' --set-contractor 'Lim Tiling' --expect 1
@@ -52,8 +53,9 @@ D1 is in two rooms, and counts once for L2. Glazing stays in the list because it
     facets tmp/site compact
     echo '{"status":["Open"],"page_size":5}' | facets tmp/site session
 
-- `import` adds defects, and replaces those whose ids are there already. It needs the six columns of examples/defects.csv, with semicolons between locations.
-- `export` takes `query`'s four filters, and prints every match as CSV that `import` reads. Cells aren't altered, so a spreadsheet may take one that starts with `=` for a formula.
+- `query --inside PLACE` shortens the list of locations to that place, the places that hold it and the places inside it. It isn't a filter, so add `--location` to narrow the defects too. `--depth` still counts from the top. A selected location stays listed even outside the branch, with the places that hold it.
+- `import` adds defects, and replaces those whose ids are there already. It needs the six columns of examples/defects.csv, with semicolons between locations. A location can have at most 32 levels.
+- `export` takes `query`'s four filters, and prints every match as CSV that `import` reads. Cells aren't altered, so a spreadsheet may take one that starts with `=` for a formula. A store from before the limit of 32 levels may have a deeper location. That's exported as it is, and `import` refuses the whole file, so amend it first.
 - `update` takes the same filters, and gives every match a `--set-trade`, `--set-status` or `--set-contractor`, as one edit. `--expect` is the total that you saw, and it's refused if a different number match by then. With no filter, every defect matches.
 - `session` is for a screen or another program. It keeps the store in memory, and answers each line with a line of JSON, as of the latest edit by any run. A query's fields are named like `query`'s options. It doesn't reread a snapshot that it has already loaded, so run `check` to find damage there.
 - `check` compares the stored lists with the defects, and `compact` rebuilds them.
@@ -101,9 +103,10 @@ Proved of an answer, under either plan, if the lists are right:
 
 - The total, the number of pages and the page itself are those of the defects whose own fields pass the filters, in the store's order and once each. A removed defect is never among them.
 - Each count is the number of defects that its choice would show alone in its category, with the other filters kept. So a defect counts once for a floor, and picking a choice gives a total that equals its count.
-- A category lists exactly its selected choices, the places that hold them, and each choice within `--depth` that would show a defect. Each is there once, and just the selected ones are marked.
+- A category lists exactly its selected choices, the places that hold them, and each choice that would show a defect, leaving out the other locations that are below `--depth` or outside the branch of `--inside`. Each is there once, and just the selected ones are marked.
+- `--inside` changes no count, nor the total or the page. It adds no choice, and drops only locations that aren't selected.
 - With no filter on contractors, their counts, including "(no contractor)", add up to the total.
-- The engine refuses a query only if it refuses one of its names.
+- The engine refuses a query only if it refuses one of its names, which include the place for `--inside`.
 
 These proofs run from a parsed query to the answer that's handed over to be printed. They take whatever the trimming and checking of a name gives.
 
@@ -143,7 +146,7 @@ Only tested:
 - That commands take turns, so no edit comes between an update's counting and its change, and that a dozen busy readers don't keep an edit out.
 - What damage does to a command and to an open session (NOTES.md, rules 7 and 8), by changing each byte of a small store in turn, and by cutting off or overwriting each length of its end. Also that a session follows other runs' edits, and a restored copy.
 - That older stores have the same answers, and the choice of no contractor, on files that older programs wrote.
-- An export's CSV, and that importing it gives the same defects.
+- An export's CSV, and that importing it gives the same defects, if no location has more than 32 levels.
 - Turning a command line, JSON or CSV into a query or edits, and trimming and checking names and descriptions. Of that, it's only proved that no location of more than 32 levels gets through, and that a filter selects "(no contractor)" just by a blank one.
 - That the store's order is the one in which defects were added, the order of choices, the choice of plan and the output.
 
