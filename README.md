@@ -97,58 +97,63 @@ Each command loads all of it. That takes about 20 ms for 12,000 defects, or 1.5 
 
 ## What's proved, and what's tested
 
-The lists are *right* when each defect is on those of its own trade, status, contractor or "(no contractor)" and locations, and of every place that holds one of those, and on no others. A removed defect is on none.
+The lists are *right* when each defect is on the lists for its own trade, status, contractor or "(no contractor)", and locations, and for every place that holds one of those locations. It's on no other list, and a removed defect is on none.
 
-Proved of an answer, under either plan, if the lists are right:
+Two limits apply throughout:
 
-- The total, the number of pages and the page itself are those of the defects whose own fields pass the filters, in the store's order and once each. A removed defect is never among them.
+- The proofs about queries, exports and updates assume that the lists are right. Edits are proved to keep them so, but a load trusts saved lists whose checksums are good. Only `check` compares them with the defects.
+- The proofs start after a request has been read and its names have been trimmed and checked, and they stop before anything is printed. The steps on either side are only tested.
+
+Proved of a query, under either plan:
+
+- The total, the number of pages and the page itself are those of the defects that pass the filters, in the store's order and once each. A removed defect is never among them.
 - Each count is the number of defects that its choice would show alone in its category, with the other filters kept. So a defect counts once for a floor, and picking a choice gives a total that equals its count.
-- A category lists exactly its selected choices, the places that hold them, and each choice that would show a defect, leaving out the other locations that are below `--depth` or outside the branch of `--inside`. Each is there once, and just the selected ones are marked.
+- A selected choice is always listed, with the places that hold it. Any other choice is listed exactly when it would show a defect and, for a location, is within `--depth` and the branch of `--inside`. No choice is listed twice, and only the selected ones are marked.
 - `--inside` changes no count, nor the total or the page. It adds no choice, and drops only locations that aren't selected.
 - With no filter on contractors, their counts, including "(no contractor)", add up to the total.
-- The engine refuses a query only if it refuses one of its names, which include the place for `--inside`.
+- A query is refused only if a name in its filters or `--inside` is refused.
 
-These proofs run from a parsed query to the answer that's handed over to be printed. They take whatever the trimming and checking of a name gives.
+Proved of `export` and `update`:
 
-Proved of `export` and `update`, if the lists are right:
+- They match every defect that passes the filters, and no other, in the store's order and once each.
+- An update goes on to be saved exactly when its names are accepted and the number of matches is the one expected.
+- An update replaces each match that its new values would change, and no other defect. A field with no new value stays as it was.
 
-- The matches are all the defects whose own fields pass the filters, in the store's order and once each, as in a query.
-- An update's edits are worked out just if its names are accepted and it has as many matches as were expected.
-- Those edits replace each match that the new names would change, and no other defect. They change only the fields that are set.
-
-These run from a parsed command to the defects that are handed over to be written as CSV, or the edits that are handed over to be committed. They too take whatever the trimming and checking of names gives.
+It's only tested that these two commands pass each option on to the right place: that `--trade` filters by trade, for example, and that `--set-status` sets the status.
 
 Proved of the defects and lists in memory:
 
-- An edit adds, replaces or removes just the defect that it names. A rebuild loses none, and brings none back.
-- Replaying the log makes every edit in its whole records, up to any empty one that ends an older log, and no others.
-- The lists start right, and every edit keeps them so, including those that are replayed from the log. A rebuild makes them right, whatever they were. No list has a defect twice.
+- An edit adds, replaces or removes just the defect that it names. Rebuilding the lists loses no defect, and brings none back.
+- A load replays every edit in the records that it finds in the log, and no others. In the older format, an empty record ends the log.
+- The lists start right, and every edit keeps them so, including one that's replayed. Rebuilding makes them right, whatever they were. No list has a defect twice.
 - The comparison that `check` makes finds a fault exactly when the lists aren't right.
-- A snapshot is made only from right lists. If it's restored, it gives the same defects and lists.
-- The list that's added to an older snapshot has just its defects with no contractor, and nothing else in it changes.
+- A snapshot is made only from right lists, and loading that same snapshot gives the same defects and lists.
+- The "(no contractor)" list that's added to an older snapshot has exactly the defects with no contractor. Nothing else in the snapshot changes.
 
 Proved of saving:
 
-- `add`, `amend`, `update`, `remove` and `import` succeed only after the log and then a mark have each been written and synced, or a new snapshot has replaced the file by a durable save. The proof takes it on trust that Stet's durable save is one. If there are no edits, nothing is written.
-- Whichever way is taken, it's given all of the edits that are being committed. An append writes their whole record just after the earlier ones. No command has a third way to write a file.
-- A snapshot that `compact` or an edit makes has the defects that were just loaded, with just the edits that are being committed. `init` saves only if it has found no store. `query`, `export`, `show`, `check` and `session` never write to a file.
+- `add`, `amend`, `update`, `remove` and `import` succeed only once their edits are saved, in one of two ways. Either the edits are added whole to the end of the log and synced, and then a mark is written and synced. Or a new snapshot replaces the file, by Stet's durable save, which is taken on trust.
+- A new snapshot is made from the defects that were just loaded, changed only by the edits that are being saved.
+- If there are no edits, nothing is written. `init` saves only if it has found no store.
+- No command has another way to write a file. `query`, `export`, `show`, `check` and `session` never write to one.
 
-Proved of the marks, as the lengths that are read from them:
+It's only tested that the edits which reach this step are all the ones that the command asked for, and that the bytes in the file read back as the same defects, lists, edits and marks. So the promise that a confirmed edit is never lost rests on tests as well as proofs.
 
-- Once an edit has been marked, they refuse a log that stops before it, even if either mark or both are unreadable. A load succeeds only if the file's marks allow its log, or the file is in the older format.
-- They allow the log with or without an edit that hasn't been marked yet, and the log with it if its mark is torn.
+Proved of the header's two marks, which say how long the log has to be:
 
-Only tested:
+- Once an edit has been marked, a log that stops before it is refused, even if one mark or both are unreadable. A store in the older format has no marks, and so lacks this protection.
+- The marks accept what a crash during an edit can leave: the log with or without an edit that isn't marked yet, or the log with an edit whose mark is half written.
 
-- That the edits which are committed are the ones that the command asked for.
-- The file's bytes: that a load accepts what was written, finds its records and marks, and reads the same back. A load trusts saved lists whose checksums are good, and only `check` compares them with the defects.
+Also only tested:
+
 - That a confirmed edit survives, and an interrupted one is whole or absent. The tests simulate a kill, a power cut and a failing disk at each file operation, for an append, a large import or update, the edit that overfills the log, the first edit after a crash and the first to an older store. They also try runs of several faults, and kill real processes.
 - That commands take turns, so no edit comes between an update's counting and its change, and that a dozen busy readers don't keep an edit out.
 - What damage does to a command and to an open session (NOTES.md, rules 7 and 8), by changing each byte of a small store in turn, and by cutting off or overwriting each length of its end. Also that a session follows other runs' edits, and a restored copy.
 - That older stores have the same answers, and the choice of no contractor, on files that older programs wrote.
 - An export's CSV, and that importing it gives the same defects, if no location has more than 32 levels.
-- Turning a command line, JSON or CSV into a query or edits, and trimming and checking names and descriptions. Of that, it's only proved that no location of more than 32 levels gets through, and that a filter selects "(no contractor)" just by a blank one.
-- That the store's order is the one in which defects were added, the order of choices, the choice of plan and the output.
+- Turning a command line, JSON or CSV into a query or edits, and trimming and checking names and descriptions. Two parts of that are proved: a location that's too deep is refused, and a blank contractor is the only one that selects "(no contractor)".
+- That defects stay in the order in which they were added.
+- The order of choices, the choice of plan and the printed output.
 
 Whole answers are also compared with a model that runs a search for each choice, on generated edits and on 37,000 defects. Updates and exports are compared with models in the same two ways.
 
