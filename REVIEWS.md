@@ -1,5 +1,63 @@
 # Reviews
 
+## 2027-01-08, second review, at 263c3da
+
+**Two bugs found, and both lose data.** The first is in the program, and the second is in README.md's commands. I found no wrong count.
+
+### Bug 1: an edit writes over a different store if its path changes while it runs
+**Input.** There are two sites, and a link to the current one. The link is switched during an edit:
+
+    make_site() {
+      facets $1 init
+      { echo id,description,trade,status,contractor,locations
+        seq -f "$1%.0f,,Tiling,Open,,Blk 1/L2" $2; } | facets $1 import -
+    }
+    make_site a 200000; make_site b 250000; ln -s a current
+    facets current update --set-status Closed --expect 200000 &
+    sleep 0.03; ln -sfn b current; wait
+
+**Right answer.** The update is made to `a`, or it fails. Either way, `b` keeps its 250,000 defects. No command removed them, and a confirmed edit is never lost (NOTES.md, rules 6, 8 and 11).
+
+**What it did,** in 5 runs of 5. It printed "200000 matched, 200000 changed" and exited with 0. **All of `b`'s defects were gone,** and it held `a`'s in their place. `facets b check` passed, with 200,000 defects. Nothing in `a` was Closed.
+
+I also saw these:
+- `compact` in place of the update loses all of `b` in the same way.
+- `add N --trade T --status Open --location L` in its place exits with 0, and cuts about a fifth off `b`'s file, which is then reported as damaged. N can't be read from either store.
+- Renaming folders does the same harm with no link: `mv a a.old; mv b a` during an edit of `a`.
+- So does putting back an earlier copy without README.md's `flock`. Copy `a/defects.db`, remove three defects, compact, and `mv` the copy back during that `add`. It exits with 0 and leaves a damaged store, though both files were sound. Rule 8 says that such a copy isn't damage.
+
+The switch has to come while the edit is running, so this will be rare, but it happened with 12,000 defects too. Switching the link or the file under `flock` on the folder was always safe.
+
+### Bug 2: README.md's backup and restore can write a damaged file over a sound one
+**Input, for the backup.** Import examples/defects.csv, and run README.md's three backup lines. Damage the store by `truncate -s -40 tmp/site/defects.db`, and run those lines again, as a nightly job would.
+
+**Right answer.** The second backup fails, and the first is still there, since the program's only advice for damage is to "restore it from a backup".
+
+**What it did.** `check` reported the damage after the good backup had been overwritten. Neither file could be opened.
+
+**Input, for the restore.** Back up a sound store of 2,000 defects, and run README.md's two restore lines with no room for the copy. I used `set -e; trap '' XFSZ; ulimit -f 8` to stand for a full disk.
+
+**Right answer.** The restore fails, and the store is as it was.
+
+**What it did.** `cp` printed an error, but its partial copy still replaced the store, and the script exited with 0. The store was then damaged. The backup was unharmed.
+
+### What I tried
+I looked where the first review didn't. Apart from the above, these found nothing:
+- 1,544 runs of the built program with an error or a signal injected by `strace`, at each file call of `add`, `remove`, a large `import`, `compact`, `export` and a refused `init`, and of an `add` to a torn store and to an older one. Each edit was whole or absent, an open session agreed, and no temporary file outlasted the next `compact`. The only panics were at startup, when every `fcntl` was made to fail, which a user wouldn't meet.
+- Four earlier versions, built from this history, taking turns with this one on the same stores: 1,600 edits against a model, across the change of format and around the log's limit.
+- A folder that's renamed, replaced or relinked under an open session, which follows it. A session of 200,000 lines beside 5,000 edits, whose memory stayed under 2 MB.
+- Ids, values and folders that look like commands or options, folder names that aren't UTF-8, and closed standard streams.
+- CSV in UTF-16, with 16,384 columns or with a million blank rows. Chinese and Tamil names, terminal escapes in a table, and ties in the order of choices.
+- A store of 2.2 GB, a query with 200,000 selected choices, and 80,000 ids in one `remove`.
+
+### For the owner to decide
+These break no rule, but could hurt a user. I saw each one. The first review's eight are still open.
+
+1. **Importing a contractor's returned sheet undoes newer edits.** I exported Lim Tiling's open defects, and then gave D1 to Tan and corrected its location. Importing the sheet with just its status changed put back the old contractor and locations, and said only "1 replaced".
+2. **Names that look the same are different choices.** `Lim Tiling` with a no-break space is listed apart from `Lim Tiling`, and so are the two Unicode spellings of `Café`. A zero-width space makes a second `D1`, or a contractor with no visible name. Pasted text can bring any of these.
+3. **Locations joined by a comma or a Chinese semicolon become one place.** `Blk 1/L2/Hall；Blk 2/L3/Hall` is imported as five levels under Blk 1, so Blk 2 doesn't count it.
+4. **Two stray quotes can swallow rows.** If D1's description is typed as `"Hollow tile` and D3's as `gap of 2"`, three rows give "1 added", and D1 has D3's trade and location. That's valid CSV, so only the number shows it.
+
 ## 2027-01-08, at 359a148
 
 **No bug found.**
