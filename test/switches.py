@@ -1,0 +1,62 @@
+#!/usr/bin/env python3
+"""Puts another large store in the place of one that a real writer is busy with."""
+import itertools
+import os
+import subprocess
+import time
+from pathlib import Path
+
+PROGRAM = os.environ["PROGRAM"]
+
+WRITERS = [
+    "update --set-status Closed --expect 200000",
+    "compact",
+    "add N --trade Tiling --status Closed --location L",
+]
+
+# Each command, and the folders in which it leaves a's file and b's.
+SWITCHES = [
+    ("ln -sfn b current", "a", "b"),
+    ("mv a old; mv b a", "old", "a"),
+    ("mkdir old; ln a/defects.db old; mv b/defects.db a", "old", "a"),
+]
+
+
+def run(site, command, **options):
+    return subprocess.run([PROGRAM, site, *command.split()], capture_output=True, **options)
+
+
+def make_file(site, size):
+    rows = "".join(f"{site}{n},,Tiling,Open,,Blk 1/L2\n" for n in range(size))
+    sheet = "id,description,trade,status,contractor,locations\n" + rows
+    run(site, "init", check=True)
+    run(site, "import -", input=sheet.encode(), check=True)
+    return Path(site, "defects.db").read_bytes()
+
+
+def start_over():
+    subprocess.check_call("rm -rf a b old; mkdir a b; ln -sfn a current", shell=True)
+    for site, contents in files.items():
+        Path(site, "defects.db").write_bytes(contents)
+
+
+def change_to(site, folder):
+    """Returns None if a site's file still has its bytes, and otherwise what a query shows."""
+    if Path(folder, "defects.db").read_bytes() != files[site]:
+        return run(folder, "query --page-size 1", check=True).stdout
+
+
+files = {"a": make_file("a", 200_000), "b": make_file("b", 250_000)}
+for writer in WRITERS:
+    allowed = [(2, None, None)]
+    for site in files:
+        start_over()
+        allowed.append((run(site, writer).returncode, change_to("a", "a"), change_to("b", "b")))
+
+    for (switch, a, b), delay in itertools.product(SWITCHES, [0, 0.01, 0.03]):
+        start_over()
+        process = subprocess.Popen([PROGRAM, "current", *writer.split()])
+        time.sleep(delay)
+        subprocess.check_call(switch, shell=True)
+        outcome = (process.wait(), change_to("a", a), change_to("b", b))
+        assert outcome in allowed, (writer, switch, outcome)
