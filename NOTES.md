@@ -20,6 +20,9 @@
 12. An export, imported into an empty store, gives just the matching defects, in order, with every field the same, so long as no location has more than 32 levels. Only a store from before that limit can have a deeper one. It's exported as it is, and importing that file is refused whole, with the line.
 13. When I don't filter by contractor, the contractors' counts, including "(no contractor)", add up to the total.
 14. `--inside` never changes a count, the total or the page, and never adds a line to the list.
+15. An edit never changes a store that it didn't read.
+   - If the folder is renamed, replaced or relinked while a command that writes is running or waiting, it changes the store that it read, or exits with 2 and changes nothing.
+   - If `defects.db` is replaced without `flock`, the file that was put there keeps its bytes, except in the instant before a write. README.md gives that limit.
 
 ## Other rules
 - Choices in one category widen: a defect needs any one of them. It has to pass every category that has a choice.
@@ -47,6 +50,8 @@
 - An update's new names are checked as `amend` checks them, even if nothing matches.
 - Only `init` makes a store, so a mistyped folder is an error.
 - Commands on one store take turns, in no set order. An edit holds the others up until it's done. A query holds an edit up only while it reads the file's bytes, and a session holds nobody up between its queries.
+- A writer exits with 2 if its path leads to another folder by the time that its turn comes. After that it stays with its folder, wherever that's moved. A session follows its path before each answer.
+- An edit that finds its file replaced exits with 2. The file that lost its place may have the whole edit.
 - A command that ends with a disk error, or is killed, may still have made its whole edit. An update that's run again and changes nothing writes nothing, so it doesn't confirm that edit. The next edit or `compact` does.
 - A small edit doesn't rewrite the store, unless the log is full, the last edit was cut short or the file is in the older format. A refused edit changes no byte of it, and nor does an import with no rows or an update that changes nothing.
 - What was removed or replaced stays in the file until the next snapshot, which `compact` makes at once.

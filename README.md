@@ -82,6 +82,16 @@ A store in the older format, whose file begins with `facets1`, opens as it is. T
 
 A store from before "(no contractor)" was a choice has it at once, since a load adds the missing list in memory. The next snapshot saves that list, which an older version's `check` takes for a wrong one.
 
+## Switching stores during an edit
+
+A folder can be renamed, replaced or relinked at any time. A command that writes then changes the store that it read, or exits with 2 and changes nothing. An open session follows its path.
+
+To replace `defects.db` itself, hold `flock` on its folder, as the commands above do. Without that, an edit that finds another file there exits with 2, and leaves that file's bytes alone. But it can't look and write in one step, so **the instant before each write isn't guarded:**
+
+- A file that arrives just before a new snapshot is renamed into place is lost. The store is sound, and is the one that was read, with the edit.
+- A file that's copied over the old one, as by `cp`, just before a small edit is written can gain the edit's bytes at its end, or have one mark in its header rewritten. It keeps its defects and is sound. The exception is the instant before the mark, if the copy is in the older format or the edit is also cut short: then it's reported as damaged, and has to be copied again. A small edit never touches a file that's moved there by `mv`.
+- If the file is taken away just before a small edit opens it, and nothing is put there, an empty `defects.db` is left.
+
 ## How it works
 
 Each choice has a stored, sorted list of its defects, and a place's list has everything inside it. There are two plans, and `--plan` forces one:
@@ -132,9 +142,10 @@ Proved of the defects and lists in memory:
 
 Proved of saving:
 
-- `add`, `amend`, `update`, `remove` and `import` succeed only once their edits are saved, in one of two ways. Either the edits are added whole to the end of the log and synced, and then a mark is written and synced. Or a new snapshot replaces the file, by Stet's durable save, which is taken on trust.
+- `add`, `amend`, `update`, `remove` and `import` succeed only once their edits are saved, in one of two ways. Either the edits are added whole to the end of the log and synced, and then a mark is written and synced. Or a new snapshot is written and synced, and then replaces the file by Stet's durable rename, which is taken on trust.
 - A new snapshot is made from the defects that were just loaded, changed only by the edits that are being saved.
-- If there are no edits, nothing is written. `init` saves only if it has found no store.
+- An edit is saved through the same open folder that its store was loaded from, and only after a check that the file hasn't been replaced. That the check notices a replacement is only tested.
+- If there are no edits, nothing is written. `init` saves only by Stet's call that refuses to replace a file.
 - No command has another way to write a file. `query`, `export`, `show`, `check` and `session` never write to one.
 
 It's only tested that the edits which reach this step are all the ones that the command asked for, and that the bytes in the file read back as the same defects, lists, edits and marks. So the promise that a confirmed edit is never lost rests on tests as well as proofs.
@@ -148,6 +159,7 @@ Also only tested:
 
 - That a confirmed edit survives, and an interrupted one is whole or absent. The tests simulate a kill, a power cut and a failing disk at each file operation, for an append, a large import or update, the edit that overfills the log, the first edit after a crash and the first to an older store. They also try runs of several faults, and kill real processes.
 - That commands take turns, so no edit comes between an update's counting and its change, and that a dozen busy readers don't keep an edit out.
+- That an edit changes only the store that it read. The tests switch the link, rename the folders, and move or copy another file into place, before each file operation of each command that writes. They also switch large stores under real processes.
 - What damage does to a command and to an open session (NOTES.md, rules 7 and 8), by changing each byte of a small store in turn, and by cutting off or overwriting each length of its end. Also that a session follows other runs' edits, and a restored copy.
 - That older stores have the same answers, and the choice of no contractor, on files that older programs wrote.
 - An export's CSV, and that importing it gives the same defects, if no location has more than 32 levels.

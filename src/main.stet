@@ -13,6 +13,7 @@ import ./report
 import ./session
 import ./sheet
 import ./store
+import ./turn { Turn }
 
 // Keeps building defects in FOLDER, and finds them with a count beside every filter choice.
 data Options {
@@ -96,11 +97,19 @@ fn run(options: Options) {
     store.change returned _
   }
 
-  claim never uses files except [files.read, io.lock, io.make_folders, store.save, store.append]
+  claim never uses files except [
+    files.read,
+    io.lock,
+    io.Folder.open_to_edit,
+    io.Folder.lock,
+    turn.create,
+    Turn.replace,
+    Turn.append,
+  ]
 
   // Looking at a store never changes it.
   claim if options.command is :query(_) | :export(_) | :show(_) | :check | :session {
-    store.save never called and store.append never called
+    turn.create never called and Turn.replace never called and Turn.append never called
   }
 
   folder = options.folder.path()

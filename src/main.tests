@@ -1029,12 +1029,23 @@ fn interrupt(command: Str, operation: Int, work: concurrent fn() fails io.Error)
   outcome.exit_code
 }
 
-// Returns the files of two small stores, of which either may be the longer.
-fn two_stores(is_b_longer: Bool) -> Pair {
-  short = stored_bytes()
-  _ = output("compact")
-  _ = output("add D9 --trade Doors --status Closed --contractor Ong --location C")
-  if is_b_longer { [short, stored_bytes()] } else { [stored_bytes(), short] }
+// How b's file compares with a's.
+type Length = shorter | same | longer
+
+fn two_stores(length: Length) -> Pair {
+  earlier = stored_bytes()
+  _ = output("amend D3 --description Loose")
+  a = stored_bytes()
+  scenarios.write_file("site/defects.db", earlier)
+  match length {
+    :shorter => {}
+    :same => _ = output("amend D3 --description Stain")
+    :longer => for command in ["compact", "amend D3 --description {"x".repeat(500)}"] {
+      _ = output(command)
+    }
+  }
+
+  [a, stored_bytes()]
 }
 
 const writers = [Action.add, :close, :close_all, :remove, :compact, :load]
@@ -1078,12 +1089,37 @@ test "whenever its folder is switched, a writer changes only the store that it r
     with scenarios {
   switch = each(Switch.all)
   writer = each(writers)
-  with_site(() => switch.check(writer.arguments, two_stores(is_b_longer: true)))
+  with_site(() => switch.check(writer.arguments, two_stores(:longer)))
 }
 
 test "whenever its folder is switched, init writes over no store" with scenarios {
   switch = each(Switch.all)
   with_site(() => switch.check("site init", [none, stored_bytes()]))
+}
+
+test "an open session follows its path to another store" with scenarios {
+  switch = each(Switch.all)
+  with_site(() => {
+    lay_out(two_stores(:longer))
+    process = open_session()
+    expected = process.stdout() + run_command("b query --json").stdout
+    meddle(() => switch.run())
+    process.type_text("\{}\n")
+    expect becomes_true(1s, () => process.stdout() == expected)
+  })
+}
+
+test "a store's file can be a link within its folder, and stays one" with scenarios {
+  with_site(() => {
+    meddle(() => {
+      io.make_folders("site/data")
+      io.rename("site/defects.db", "site/data/defects.db")
+      file_details.make_symlink("data/defects.db", "site/defects.db")
+    })
+
+    for command in ["remove D1", "compact", "remove D2"] { _ = output(command) }
+    expect run_command("site/data check").stdout == "the lists agree with 1 defect\n"
+  })
 }
 
 // The ways to put b's file in the place of a's, as mv and cp do.
@@ -1118,13 +1154,14 @@ test "a file that's put in the store's place is kept until a writer's last insta
     with scenarios {
   replacement = each(Replacement.all)
   writer = each(writers)
-  is_b_longer = each(true, false)
+  length = each(Length.all)
   with_site(() => {
-    count = replacement.unguarded_instants(writer.arguments, two_stores(is_b_longer))
-    expect count == match (writer, replacement) {
-      (:compact, _) => 1    // It's just before the rename.
-      (_, :overwrite) => 2  // They're just before the frame and the mark.
-      (_, :move) => 0
+    count = replacement.unguarded_instants(writer.arguments, two_stores(length))
+    expect count == match (writer, replacement, length) {
+      (:compact, _, _) => 3        // They're the operations that make up the library's rename.
+      (_, :overwrite, :same) => 1  // The frame fits b's file, as if that had been read.
+      (_, :overwrite, _) => 2      // They're just before the frame and the mark.
+      (_, :move, _) => 0
     }
   })
 }

@@ -16,6 +16,7 @@ import ./frames { Place }
 import ./header { Header, Mark, Marks }
 import ./index { Index, Misfiled, Snapshot }
 import ./register { Edit, is_left_by_all }
+import ./turn { Turn, file_in }
 
 // Every run replays the log, so a change that would take it past this makes a snapshot instead.
 const max_logged_edits = 1000
@@ -46,18 +47,11 @@ pub type Store {
   spare_mark: Mark? = none,  // This is none if the file mustn't be added to.
 }
 
-fn file_in(folder: Path) -> Path { "{folder}/defects.db" }
-
 pub fn create(folder: Path) {
-  // It never writes over a store.
-  claim before save(into, _) {
-    last io.exists(path) returned false and path == file_in(into)
+  (head, snapshot) = encode(Index.new())
+  turn.create(folder, head + snapshot) catch io.Error { reason: :exists, .. } {
+    fail Problem.already_a_store
   }
-
-  io.make_folders(folder)
-  _lock = io.lock("{folder}/")
-  if io.exists(file_in(folder)) { fail Problem.already_a_store }
-  save(folder, Index.new())
 }
 
 pub fn open(folder: Path) -> Store { decode(read_in_turn(folder)) }
@@ -65,8 +59,8 @@ pub fn open(folder: Path) -> Store { decode(read_in_turn(folder)) }
 // Shared locks that keep overlapping never let a writer in. So a reader holds one only while it
 // copies bytes, here and in `unread_log`, and makes sense of them afterward.
 fn read_in_turn(folder: Path) -> List<u8> {
-  _lock = lock(folder, shared: true)
-  read_file(folder)
+  _lock = lock_to_read(folder)
+  io.read(file_in(folder)) catch io.Error { reason: :missing, .. } { fail Problem.no_store }
 }
 
 // Catches up with other runs.
@@ -83,7 +77,7 @@ pub fn Store.refresh(edit self, folder: Path) {
 // Returns the file's marks, and its bytes from `end` on. Returns none if there's a new snapshot, or
 // the file no longer has what was replayed, as when a backup has been put back.
 fn Store.unread_log(self, folder: Path) -> (Marks?, List<u8>)? {
-  _lock = lock(folder, shared: true)
+  _lock = lock_to_read(folder)
   file = io.open(file_in(folder))
   found = try header.decode(try file.read_exact(0, @start.offset))
   if found.start != @start or file.size() < @end.offset { return none }
@@ -97,40 +91,40 @@ pub fn change<E>(folder: Path, decide: fn(Index) -> List<Edit> fails E) {
 
   // The edits are made to the store that was just loaded, so a new snapshot loses nothing of it.
   claim before Store.commit(committed, into, _) {
-    last load returned loaded and identical(committed, loaded) and into == folder
+    last load(source) returned loaded and identical(committed, loaded) and identical(into, source)
   }
 
-  _lock = lock(folder, shared: false)
-  store = load(folder)
+  held = take_turn(folder)
+  store = load(held)
   edits = decide(store.index)
-  store.commit(folder, edits)
+  store.commit(held, edits)
 }
 
-fn Store.commit(take self, folder: Path, take edits: List<Edit>) {
+fn Store.commit(take self, held: Turn, take edits: List<Edit>) {
   // The edits are confirmed only once they've been saved, in the log or in a new snapshot.
-  claim if succeeds and not (old edits).is_empty() { append returned _ or save returned _ }
-  claim before append(into, end, mark, payload) {
-    into == folder
+  claim if succeeds and not (old edits).is_empty() { Turn.append returned _ or save returned _ }
+  claim before Turn.append(into, end, mark, payload) {
+    identical(into, held)
       and end == old @end
       and old @spare_mark == mark
       and payload == bytes.encode(old edits)
   }
 
   claim before save(into, index) {
-    into == folder and identical(index, (old @index).rebuilt(old edits))
+    identical(into, held) and identical(index, (old @index).rebuilt(old edits))
   }
 
   // Nothing is written without an edit, so each frame counts toward the log's limit, which holds.
   claim before save(_, _) { not (old edits).is_empty() }
-  claim before append(_, _, _, _) {
+  claim before Turn.append(_, _, _, _) {
     old @logged_edits < old @logged_edits + (old edits).size <= max_logged_edits
   }
 
   if edits.is_empty() { return }
   if @spare_mark is some(mark) and @logged_edits + edits.size <= max_logged_edits {
-    append(folder, @end, mark, bytes.encode(edits))
+    held.append(@end, mark, bytes.encode(edits))
   } else {
-    save(folder, (take @index).rebuilt(edits))
+    save(held, (take @index).rebuilt(edits))
   }
 }
 
@@ -141,27 +135,28 @@ spec fn have_same_defects(one: Index, other: Index) -> Bool {
 // Folds the log into a new snapshot, which leaves out whatever was removed or replaced.
 pub fn compact(folder: Path) {
   // It loses no defect, and brings none back.
-  claim before save(_, saved) {
-    last load returned loaded and have_same_defects(saved, loaded.index)
+  claim before save(into, saved) {
+    last load(source) returned loaded
+      and have_same_defects(saved, loaded.index)
+      and identical(into, source)
   }
 
-  _lock = lock(folder, shared: false)
-  Store { index, .. } = load(folder)
-  save(folder, index.rebuilt([]))
+  held = take_turn(folder)
+  Store { index, .. } = load(held)
+  save(held, index.rebuilt([]))
 }
 
-fn lock(folder: Path, shared: Bool) -> io.Lock {
-  io.lock("{folder}/", shared: shared) catch io.Error { reason: :missing, .. } {
+fn lock_to_read(folder: Path) -> io.Lock {
+  io.lock("{folder}/", shared: true) catch io.Error { reason: :missing, .. } {
     fail Problem.no_store
   }
 }
 
-// This is for a writer, which has the lock already.
-fn load(folder: Path) -> Store { decode(read_file(folder)) }
-
-fn read_file(folder: Path) -> List<u8> {
-  io.read(file_in(folder)) catch io.Error { reason: :missing, .. } { fail Problem.no_store }
+fn take_turn(folder: Path) -> Turn {
+  Turn.wait_for(folder) catch io.Error { reason: :missing, .. } { fail Problem.no_store }
 }
+
+fn load(held: Turn) -> Store { decode(held.read()) }
 
 fn decode(contents: [u8]) -> Store {
   // No store is loaded whose log falls short of the marks in its file.
@@ -242,60 +237,21 @@ fn Store.replay(edit self, log: [u8]) {
   }
 }
 
-fn save(folder: Path, take index: Index) {
+fn save(held: Turn, take index: Index) {
   proved require index.is_filed()
+  claim if succeeds { Turn.replace returned _ }
+  claim before Turn.replace(into, _, _) { identical(into, held) }
 
-  // A snapshot is confirmed only once it has durably replaced the store's file.
-  claim if succeeds { io.save_with returned _ }
-  claim before io.save_with(path, durable, _) { durable and path == file_in(folder) }
+  (head, snapshot) = encode(index)
+  held.replace(head, snapshot)
+}
+
+// Returns a new file in two parts, so that its snapshot needn't be copied.
+fn encode(take index: Index) -> (List<u8>, List<u8>) {
+  proved require index.is_filed()
 
   salt = Random.bytes(8).le64(0) else panic("eight bytes make a salt")
   start = Place { salt, offset: header.size }
   payload = bytes.encode(index.into_snapshot())
-  io.save_with(file_in(folder), add => {
-    add(header.encode(start.after(payload)) + frames.header(start, payload))
-    add(payload)
-  })
-}
-
-fn append(folder: Path, end: Place, mark: Mark, payload: [u8]) {
-  // A change is marked only once it has been synced, and confirmed only once it has been marked.
-  claim if succeeds { io.Appender.sync returned _ and write_mark returned _ }
-  claim before io.Appender.sync(_) { io.Appender.add returned _ }
-  claim before write_mark(into, written, marked) {
-    io.Appender.sync returned _
-      and into == folder
-      and written == mark
-      and marked == end.after(payload)
-  }
-
-  // What's synced is the change's whole frame, just after the earlier ones, which are all kept.
-  claim before io.open_appender(path, _, _, _) { path == file_in(folder) }
-  claim before io.Appender.cut_to(_, size) { size == end.offset }
-  claim before io.Appender.sync(synced) {
-    synced.added == frames.frame(end, payload) and synced.size == end.offset + synced.added.size
-  }
-
-  var log = io.open_appender(file_in(folder))
-  log.cut_to(end.offset)
-  log.add(frames.frame(end, payload))
-  log.sync()
-  _ = take log
-  write_mark(folder, mark, end.after(payload))
-}
-
-fn write_mark(folder: Path, mark: Mark, end: Place) {
-  // It writes that mark and nothing else, and then syncs it.
-  claim never uses files except [io.open_to_write, io.File.write_at, io.File.sync]
-  claim io.File.write_at.calls.size <= 1
-  claim if succeeds { io.File.sync returned _ }
-  claim before io.File.sync(_) { io.File.write_at returned _ }
-  claim before io.open_to_write(path, _, _) { path == file_in(folder) }
-  claim before io.File.write_at(_, at, written) {
-    at == header.mark_offset(mark) and written == header.mark_bytes(mark, end)
-  }
-
-  file = io.open_to_write(file_in(folder), create: false)
-  file.write_at(header.mark_offset(mark), header.mark_bytes(mark, end))
-  file.sync()
+  (header.encode(start.after(payload)) + frames.header(start, payload), payload)
 }

@@ -1,5 +1,6 @@
 #!/usr/bin/env python3
 """Puts another large store in the place of one that a real writer is busy with."""
+import fcntl
 import itertools
 import os
 import subprocess
@@ -7,6 +8,7 @@ import time
 from pathlib import Path
 
 PROGRAM = os.environ["PROGRAM"]
+REFUSED = (2, None, None)
 
 WRITERS = [
     "update --set-status Closed --expect 200000",
@@ -46,17 +48,31 @@ def change_to(site, folder):
         return run(folder, "query --page-size 1", check=True).stdout
 
 
-files = {"a": make_file("a", 200_000), "b": make_file("b", 250_000)}
-for writer in WRITERS:
-    allowed = [(2, None, None)]
-    for site in files:
-        start_over()
-        allowed.append((run(site, writer).returncode, change_to("a", "a"), change_to("b", "b")))
+def outcome_alone(writer, site):
+    start_over()
+    return run(site, writer).returncode, change_to("a", "a"), change_to("b", "b")
 
-    for (switch, a, b), delay in itertools.product(SWITCHES, [0, 0.01, 0.03]):
-        start_over()
-        process = subprocess.Popen([PROGRAM, "current", *writer.split()])
-        time.sleep(delay)
-        subprocess.check_call(switch, shell=True)
-        outcome = (process.wait(), change_to("a", a), change_to("b", b))
-        assert outcome in allowed, (writer, switch, outcome)
+
+files = {"a": make_file("a", 200_000), "b": make_file("b", 250_000)}
+alone = {(writer, site): outcome_alone(writer, site) for writer in WRITERS for site in files}
+
+for writer, (switch, a, b), delay in itertools.product(WRITERS, SWITCHES, [0, 0.01, 0.03]):
+    start_over()
+    process = subprocess.Popen([PROGRAM, "current", *writer.split()])
+    time.sleep(delay)
+    subprocess.check_call(switch, shell=True)
+    outcome = (process.wait(), change_to("a", a), change_to("b", b))
+    assert outcome in [REFUSED, alone[writer, "a"], alone[writer, "b"]], (writer, switch, outcome)
+
+# A writer waits for a lock such as flock's, and isn't confirmed in a folder that has lost its place.
+for writer, (switch, a, b) in itertools.product(WRITERS, SWITCHES[:2]):
+    start_over()
+    lock = os.open("current", os.O_RDONLY)
+    fcntl.flock(lock, fcntl.LOCK_EX)
+    process = subprocess.Popen([PROGRAM, "current", *writer.split()])
+    time.sleep(0.3)
+    assert process.poll() is None, writer
+    subprocess.check_call(switch, shell=True)
+    os.close(lock)
+    outcome = (process.wait(), change_to("a", a), change_to("b", b))
+    assert outcome in [REFUSED, alone[writer, "b"]], (writer, switch, outcome)

@@ -1,0 +1,202 @@
+// A writer's turn at a store's file.
+//
+// A path may lead somewhere else each time that it's used. So a turn opens its folder once, and
+// locks, reads and writes through that. Another program may also replace the file without taking a
+// turn, so each write comes just after a check that the file is still the one that was read.
+import file_changes { PendingFile, SaveOptions }
+import io
+import ./frames { Place }
+import ./header { Mark }
+
+const file_name = "defects.db"
+
+// The name is spelled out, so that the compiler can check this against the program's limits.
+pub fn file_in(folder: Path) -> Path { "{folder}/defects.db" }
+
+// `entry` is what has the file's name, which may be a link, and `name` is where that leads in the
+// folder. `file` stays open so that no other can be given its identity.
+pub type Turn {
+  folder: io.Folder,
+  lock: io.Lock,
+  entry: io.Stat,
+  name: Text,
+  file: io.File,
+  seen: io.Stat,
+  seen_header: List<u8>?,
+}
+
+// Makes the file in a folder that has none, and otherwise fails with `exists`.
+pub fn create(path: Path, contents: [u8]) {
+  // It never writes over a store.
+  claim never uses files except [
+    files.read,
+    io.make_folders,
+    io.Folder.open_to_edit,
+    io.Folder.lock,
+    io.Folder.save_new,
+  ]
+  claim if succeeds { io.Folder.save_new returned _ }
+  claim before io.Folder.save_new(_, name, saved, _, durable) {
+    durable and name == file_name and saved == contents
+  }
+
+  io.make_folders(path)
+  folder = io.Folder.open_to_edit("{path}/")
+  _lock = folder.lock()
+  check_leads_to(path, folder)
+  if folder.exists(file_name) { fail folder.error(file_name, :exists) }  // Even on a full disk.
+  folder.save_new(file_name, contents)
+}
+
+pub fn Turn.wait_for(path: Path) -> Turn {
+  folder = io.Folder.open_to_edit("{path}/")
+  lock = folder.lock()
+  entry = folder.stat(file_name) else fail folder.error(file_name, :missing)
+  name: Text = if entry.kind is :link { linked_name(path) } else { file_name }
+  check_leads_to(path, folder)
+  file = folder.open(name)
+  seen = file.stat()
+  seen_header = file.read_exact(0, header.size)
+  Turn { folder, lock, entry, name, file, seen, seen_header }
+}
+
+// An open folder follows no link, so this finds where the file's leads.
+fn linked_name(path: Path) -> Text {
+  link = file_in(path)
+  real_path(link).strip_prefix("{real_path(path)}/") else fail io.error(link, :denied)
+}
+
+fn real_path(path: Path) -> Text {
+  match Disk.real_path(path) {
+    :ok(found) => found
+    :failed(reason) => fail io.error(path, reason)
+  }
+}
+
+// Whoever had the last turn may have put another folder in this one's place.
+fn check_leads_to(path: Path, folder: io.Folder) {
+  if not is_same_file(io.stat("{path}/"), folder.stat()) { fail io.error(path, :changed) }
+}
+
+fn is_same_file(one: io.Stat?, other: io.Stat?) -> Bool {
+  one is some(first) and other is some(second) and first.is_same_file(second)
+}
+
+pub fn Turn.read(self) -> List<u8> { @file.read_all() }
+
+fn Turn.check_unchanged(self) {
+  is_unchanged = is_same_file(@folder.stat(file_name), @entry)
+    and @file.read_exact(0, header.size) == @seen_header
+    and @folder.stat(@name) == @seen
+  if not is_unchanged { fail @file.error(:changed) }
+}
+
+// Replaces the whole file with `head` and then `body`.
+pub fn Turn.replace(self, head: [u8], body: [u8]) {
+  // It's confirmed only once it has durably replaced the store's file.
+  claim if succeeds { PendingFile.commit returned _ }
+  claim before file_changes.with_uncommitted_file_in(folder, name, _, _) {
+    identical(folder, @folder) and name == @name
+  }
+
+  claim before Disk.sync(_, _) {
+    Disk.write_at(_, 0, head) returned :done and Disk.write_at(_, head.size, body) returned :done
+  }
+
+  claim before PendingFile.commit_unsynced(_) {
+    Disk.sync returned :done and Turn.check_unchanged returned _
+  }
+
+  claim before PendingFile.commit(_) { PendingFile.commit_unsynced returned _ }
+
+  file_changes.with_uncommitted_file_in(@folder, @name, SaveOptions {}, pending => {
+    if Disk.write_at(pending.file, 0, head) is :failed(reason) { fail @file.error(reason) }
+    if Disk.write_at(pending.file, head.size, body) is :failed(reason) { fail @file.error(reason) }
+
+    // A plain commit would put this slow sync between the check and the rename.
+    if Disk.sync(pending.file, true) is :failed(reason) { fail @file.error(reason) }
+    @check_unchanged()
+    pending.commit_unsynced()
+    pending.commit()
+  })
+}
+
+// Adds a frame at `end`, which is the end of the file, and marks it.
+pub fn Turn.append(self, end: Place, mark: Mark, payload: [u8]) {
+  // A change is marked only once it has been synced, and confirmed only once it has been marked.
+  claim if succeeds { io.Appender.sync returned _ and mark_frame returned _ }
+  claim before io.Appender.sync(_) { io.Appender.add returned _ }
+  claim before mark_frame(_, written, place, marked) {
+    io.Appender.sync returned _ and written == mark and place == end and marked == payload
+  }
+
+  // What's synced is the change's whole frame, just after the earlier ones, which are all kept.
+  claim before io.Folder.open_appender(folder, name, _, _, _, _) {
+    identical(folder, @folder) and name == @name
+  }
+
+  claim before io.Folder.open_to_write(folder, name, _, _, _) {
+    identical(folder, @folder) and name == @name
+  }
+
+  claim before io.Appender.add(_, _) { Turn.check_unchanged returned _ }
+  claim before io.Appender.sync(synced) {
+    synced.added == frames.frame(end, payload) and synced.size == end.offset + synced.added.size
+  }
+
+  file = @folder.open_to_write(@name, create: false)
+  var log = @folder.open_appender(@name)
+  if file.stat() != @seen or log.file.stat() != @seen or log.size != end.offset {
+    fail file.error(:changed)
+  }
+
+  @check_unchanged()
+  log.add(frames.frame(end, payload))
+  log.sync()
+  mark_frame(file, mark, end, payload)
+}
+
+// Marks the frame that was just added at `place`, unless another file has been copied over this
+// one.
+fn mark_frame(file: io.File, mark: Mark, place: Place, payload: [u8]) {
+  claim if succeeds { last write_mark(_, mark, place.after(payload)) returned _ }
+
+  frame = frames.frame(place, payload)
+  end = place.after(payload)
+  if not has_at(file, place.offset, frame) { fail file.error(:changed) }
+  write_mark(file, mark, end)
+  if not has_at(file, place.offset, frame) {
+    take_back_mark(file, mark, end)
+    fail file.error(:changed)
+  }
+}
+
+// A file that was copied in just before a mark was written would look damaged. What the mark
+// replaced is gone, but a repeat of the file's other mark makes it sound again.
+fn take_back_mark(file: io.File, mark: Mark, end: Place) {
+  if file.read_exact(0, header.size) is some(head)
+      and head[header.mark_offset(mark)..].starts_with(header.mark_bytes(mark, end))
+      and header.decode(head) is some(found)
+      and found.marks is some(marks)
+      and marks.ends[1 - mark] is some(offset) {
+    write_mark(file, mark, Place { ..found.start, offset })
+  }
+}
+
+fn has_at(file: io.File, offset: Size, expected: [u8]) -> Bool {
+  file.read_exact(offset, expected.size) is some(found) and found == expected
+}
+
+fn write_mark(file: io.File, mark: Mark, end: Place) {
+  // It writes that mark and nothing else, and then syncs it.
+  claim never uses files except [io.File.write_at, io.File.sync]
+  claim io.File.write_at.calls.size <= 1
+  claim if succeeds { io.File.sync returned _ }
+  claim before io.File.sync(_) { io.File.write_at returned _ }
+  claim before io.File.write_at(_, at, written) {
+    at == header.mark_offset(mark) and written == header.mark_bytes(mark, end)
+  }
+
+  file.write_at(header.mark_offset(mark), header.mark_bytes(mark, end))
+  file.sync()
+}
