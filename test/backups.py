@@ -3,6 +3,7 @@
 import itertools
 import os
 import re
+import shlex
 import shutil
 import subprocess
 import textwrap
@@ -17,6 +18,14 @@ SITE_FILE, BACKUP_FILE = Path("tmp/site/defects.db"), Path("tmp/backup/defects.d
 JOBS = [(BACKUP, SITE_FILE, BACKUP_FILE), (RESTORE, BACKUP_FILE, SITE_FILE)]
 SHELLS = [["sh"], ["sh", "-e"], ["bash"], ["bash", "-e"]]
 NO_ROOM = "trap '' XFSZ; ulimit -f 8\n"
+
+# This stands in for each program that the commands name. The one that's run nth fails, and does
+# nothing.
+STAND_IN = """#!/bin/sh
+echo >> steps
+if [ "$(wc -l < steps)" -eq "${{FAILING_STEP:-0}}" ]; then exit 1; fi
+exec {program} "$@"
+"""
 
 
 def make_file(site, size):
@@ -47,13 +56,30 @@ def copies(shell, job, source, target, preamble=""):
     return done.returncode == 0
 
 
+def fail_each_step(shell, job, source, target):
+    """Returns whether any of the runs made the copy."""
+    outcomes = []
+    for step in itertools.count(1):
+        Path("steps").write_text("")
+        outcomes.append(copies(shell, job, source, target, f"export FAILING_STEP={step}\n"))
+        if len(Path("steps").read_text()) < step:
+            return any(outcomes)
+
+
 os.mkdir("path")
-os.symlink(PROGRAM, "path/facets")
+for word in set(re.findall(r"[a-z]+", "".join([*SETUP, BACKUP, RESTORE]))):
+    if program := PROGRAM if word == "facets" else shutil.which(word):
+        Path("path", word).write_text(STAND_IN.format(program=shlex.quote(program)))
+        Path("path", word).chmod(0o755)
 os.environ["PATH"] = os.path.abspath("path") + os.pathsep + os.environ["PATH"]
 old, new = make_file("old", 1500), make_file("new", 2000)
 
 for shell, job in itertools.product(SHELLS, JOBS):
-    assert copies(shell, job, new, old)
-    assert copies(shell, job, new, old[:-40])
-    assert not copies(shell, job, new[:-40], old)
-    assert not copies(shell, job, new, old, NO_ROOM)
+    for target in [old, old[:-40], b"", None]:
+        assert copies(shell, job, new, target)
+        assert not copies(shell, job, new, target, NO_ROOM)
+        for source in [new[:-40], new[:999] + b"\0" * 8 + new[1007:], b"", None]:
+            assert not copies(shell, job, source, target)
+
+    assert fail_each_step(shell, job, new, old)
+    assert not fail_each_step(shell, job, new[:-40], old)
