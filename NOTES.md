@@ -23,6 +23,7 @@
 15. An edit never changes a store that it didn't read.
    - If the folder is renamed, replaced or relinked while a command that writes is running or waiting, it changes the store that it read, or exits with 2 and changes nothing.
    - If `defects.db` is replaced without `flock`, the file that was put there keeps its bytes, except in the instant before a write. README.md gives that limit.
+16. A backup or restore that fails leaves my last good copy as it was. README.md's commands replace a file only with a whole copy that has passed `check`.
 
 ## Other rules
 - Choices in one category widen: a defect needs any one of them. It has to pass every category that has a choice.

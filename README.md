@@ -65,20 +65,30 @@ The exit code is 1 for a refused request, 2 for a wrong command line or a file t
 
 ## Backing up and restoring
 
-A store is the one file `defects.db`, so a backup is a copy of it. Copy it while no edit is running, or let `flock` take a turn with the other commands. Then check the copy, since one that was interrupted is reported as damaged:
+A store is the one file `defects.db`, so a backup is a copy of it. This shell function copies it from one folder to another, taking turns with the other commands. It checks the copy before that replaces anything:
 
-    mkdir -p tmp/backup
-    flock --shared tmp/site cp tmp/site/defects.db tmp/backup/defects.db
-    facets tmp/backup check
+    copy_store() (
+      mkdir -p "$2" && draft=$(mktemp -d "$2/draft.XXXXXX") || exit
+      trap 'rm -rf "$draft" || true' EXIT
+      flock --shared "$1/" cp "$1/defects.db" "$draft/" || exit
+      sync "$draft/defects.db" && facets "$draft" check || exit
+      flock "$2/" mv -f "$draft/defects.db" "$2/" || exit
+      sync "$2" "$2/.." || echo "copied, but a power cut could undo it" >&2
+    )
 
-To restore, copy it back beside the file, and rename it into place. An open session follows.
+To back up:
 
-    cp tmp/backup/defects.db tmp/site/restored && sync
-    flock tmp/site mv tmp/site/restored tmp/site/defects.db && sync
+    copy_store tmp/site tmp/backup
+
+To restore, even over a damaged or missing store, or under an open session:
+
+    copy_store tmp/backup tmp/site
+
+If the copy isn't whole and sound, either one fails with a nonzero exit code and leaves both files as they were, with or without `set -e`. One that's killed leaves the old file or the new, and maybe a `draft.*` folder, which you can remove.
 
 A file that has lost any part of a confirmed edit is reported as damaged. But **a whole earlier copy can't be told from the latest.** It opens as a sound store, without the edits that were made since, so note when each backup was taken.
 
-A store in the older format, whose file begins with `facets1`, opens as it is. The loss of its last edits isn't reported until its next edit or `compact` has rewritten it, so run `compact` on each one. After that, older versions of the program report it as damaged.
+A store in the older format, whose file begins with `facets1`, opens as it is. The loss of its last edits isn't reported until its next edit or `compact` has rewritten it, and so doesn't stop a backup either. Run `compact` on each one. After that, older versions of the program report it as damaged.
 
 A store from before "(no contractor)" was a choice has it at once, since a load adds the missing list in memory. The next snapshot saves that list, which an older version's `check` takes for a wrong one.
 
@@ -86,7 +96,7 @@ A store from before "(no contractor)" was a choice has it at once, since a load 
 
 A folder can be renamed, replaced or relinked at any time. A command that writes then changes the store that it read, or exits with 2 and changes nothing. An open session follows its path.
 
-To replace `defects.db` itself, hold `flock` on its folder, as the commands above do. Without that, an edit that finds another file there exits with 2, and leaves that file's bytes alone. But it can't look and write in one step, so **the instant before each write isn't guarded:**
+To replace `defects.db` itself, hold `flock` on its folder, as `copy_store` does. Without that, an edit that finds another file there exits with 2, and leaves that file's bytes alone. But it can't look and write in one step, so **the instant before each write isn't guarded:**
 
 - A file that arrives just before a new snapshot is renamed into place is lost. The store is sound, and is the one that was read, with the edit.
 - A file that's copied over the old one, as by `cp`, just before a small edit is written can gain the edit's bytes at its end, or have one mark in its header rewritten. It keeps its defects and is sound. The exception is the instant before the mark, if the copy is in the older format or the edit is also cut short: then it's reported as damaged, and has to be copied again. A small edit never touches a file that's moved there by `mv`.
@@ -161,6 +171,7 @@ Also only tested:
 - That commands take turns, so no edit comes between an update's counting and its change, and that a dozen busy readers don't keep an edit out.
 - That an edit changes only the store that it read. The tests switch the link, rename the folders, and move or copy another file into place, before each file operation of each command that writes. They also switch large stores under real processes.
 - What damage does to a command and to an open session (NOTES.md, rules 7 and 8), by changing each byte of a small store in turn, and by cutting off or overwriting each length of its end. Also that a session follows other runs' edits, and a restored copy.
+- The commands for backing up and restoring, as they're printed above: with damaged and missing files, with no room, and with each step failing in turn.
 - That older stores have the same answers, and the choice of no contractor, on files that older programs wrote.
 - An export's CSV, and that importing it gives the same defects, if no location has more than 32 levels.
 - Turning a command line, JSON or CSV into a query or edits, and trimming and checking names and descriptions. Two parts of that are proved: a location that's too deep is refused, and a blank contractor is the only one that selects "(no contractor)".
