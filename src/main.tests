@@ -210,6 +210,29 @@ test "an import adds and replaces defects, or does nothing if a row is wrong" wi
   })
 }
 
+test "two exports that are joined are refused at the second row of headings" with scenarios {
+  headings = "id,description,trade,status,contractor,locations\n"
+  first = "D1,Hollow tiles,Tiling,Open,Lim,Blk 1/L2/Hall\n"
+  (joined, line) = each(
+    ("{headings}{first}{headings}D2,Dripping tap,Plumbing,Open,Tan,Blk 2\n", 3),
+    (
+      "\u{feff}{headings}{first}\n\u{feff}ID,Description, Status ,TRADE,Contractor,Locations\r\n"
+        + "D2,Dripping tap,Open,Plumbing,Tan,Blk 2\r\n",
+      4,
+    ),
+  )
+  with_site(() => {
+    before = stored_bytes()
+    scenarios.write_file("joined.csv", joined)
+    for file in ["-", "joined.csv"] {
+      expect run_command("site import {file}", input: joined)
+        == refusal(1, "nothing was imported: line {line}: the headings are repeated")
+    }
+
+    expect stored_bytes() == before
+  })
+}
+
 test "an import with no rows leaves the store's bytes as they are" with scenarios {
   with_site(() => {
     // The last two are an old store, and one that a crash left.
