@@ -53,6 +53,54 @@ test "blank rows and extra columns never change what's read" (
   expect read(rows.map(row => row.join(",")).join("\n")) == read(plain)
 }
 
+table Padding | text: Str {
+  bare        | ""
+  space       | " "
+  tab         | "\t"
+  wide_space  | "\u{3000}"
+}
+
+// How another program might write a heading, and where in its row.
+data Spelling { position: u8, capitals: u16, before: Padding, after: Padding, is_quoted: Bool }
+
+fn Spelling.of(self, name: Str) -> Text {
+  var cell: Text = @before.text
+  for at in 0..name.size {
+    letter = name[at..at + 1]
+    cell.add(if (@capitals >> at) % 2 == 1 { letter.upper_ascii() } else { letter })
+  }
+
+  cell.add(@after.text)
+  if @is_quoted { `"` + cell + `"` } else { cell }
+}
+
+test "a later row is refused as headings exactly when it has all six, however they're written" (
+  spellings: [Spelling; 6],
+  extras: List<Extra>,
+  has_byte_order_mark: Bool,
+) {
+  names = heading.trim().split(',').list()
+  for lacking in 0..=names.size {
+    var cells = extras.map(extra => Text(extra.heading))
+    for at, spelling in spellings {
+      cell = spelling.of(if at == lacking { "{names[at]}s" } else { names[at] })
+      cells.insert(Int(spelling.position) % (cells.size + 1), cell)
+    }
+
+    start = if has_byte_order_mark { "\u{feff}" } else { "" }
+    for ending in ["\n", "\r\n", "\r"] {
+      rows: List<Text> = [
+        heading.trim(),
+        "D1,\"a\nb\",T,S,,A",
+        start + cells.join(","),
+        "D2,,T,S,,A",
+      ]
+      expect (complaint(rows.join(ending)) == "line 4: the headings are repeated")
+        == (lacking == names.size)
+    }
+  }
+}
+
 test "a mistake is reported with its line" {
   expect complaint(heading + "D1,,T,S,,A\nD2,,T,,,A") == "line 3: the status can't be blank"
   expect complaint(heading + "D1,,T,S,,;") == "line 2: the location can't be blank"
