@@ -17,7 +17,9 @@
 9. A kill or a power cut never makes a sound store look damaged, and it needs no repair by hand.
 10. My existing stores give the same answers as before, even one that a crash left, except that they have the choice "(no contractor)" at once. Reading doesn't change them. Rule 8 covers one from its next confirmed edit or `compact`.
 11. An update changes only the defects that the same query would show at that moment, all together, and only if there are as many as I expected.
-12. An export, imported into an empty store, gives just the matching defects, in order, with every field the same, so long as no location has more than 32 levels. Only a store from before that limit can have a deeper one. It's exported as it is, and importing that file is refused whole, with the line.
+12. An export, imported into an empty store, gives just the matching defects, in order, with every field the same. There are limits. A defect like these is exported as it is, and importing that file is refused whole, with the line:
+   - One with a location of more than 32 levels, which only an older store can have.
+   - One whose row has all six headings.
 13. When I don't filter by contractor, the contractors' counts, including "(no contractor)", add up to the total.
 14. `--inside` never changes a count, the total or the page, and never adds a line to the list.
 15. An edit never changes a store that it didn't read.
@@ -45,6 +47,7 @@
 - `amend --location` replaces all of a defect's locations.
 - An option that takes one value is refused if it's repeated.
 - An import is refused whole if a row is wrong or an id is on two rows. It ignores blank rows, extra columns and the case of headings.
+- An import is refused whole if a later row has all six headings among its cells, in any order, ignoring case, spaces at their ends and a leading byte-order mark. That's the reason given even if the row has more or fewer cells than the first. `add` and `amend` don't refuse such a defect.
 - An export always starts with its headings. It joins locations by `;` with no space, and ends each row with a line feed. It quotes a cell only for a comma, a double quote, a carriage return or a line feed.
 - `--json` belongs to the whole program and not to `query`, so `export` and `update` ignore it, as `check` does.
 - An update judges its matches before anything changes, and changes only the fields that it sets. A match that has those values already counts toward `--expect`, but not as changed.

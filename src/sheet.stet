@@ -3,6 +3,8 @@ import csv
 import unicode
 import ./defect { Defect, Draft }
 
+const column_names: [Str; 6] = ["id", "description", "trade", "status", "contractor", "locations"]
+
 pub data BadSheet { message: Text }
 
 pub BadSheet is Shown {
@@ -55,6 +57,7 @@ pub fn read(contents: [u8]) -> List<Defect> {
   read_rows(text) catch e {
     fail match e {
       BadSheet(problem) => problem
+      csv.ParseError(fault) if has_headings_on(text, fault.line) => repeated_headings(fault.line)
       else => BadSheet { message: "{e}" }
     }
   }
@@ -71,6 +74,7 @@ fn read_rows(text: Str) -> List<Defect> {
 
   layout = Layout.of(headings)
   while next_filled(edit rows) {
+    if has_headings(rows.row) { fail repeated_headings(rows.line) }
     if rows.row.size != headings.size {
       fail csv.ParseError { line: rows.line, kind: :wrong_cell_count }
     }
@@ -90,6 +94,25 @@ fn read_rows(text: Str) -> List<Defect> {
   defects
 }
 
+// Files that have been joined have such a row where each one starts.
+fn has_headings(cells: [Text]) -> Bool {
+  column_names.all(name => cells.any(cell => {
+    unicode.trim(unicode.trim(cell).trim_prefix("\u{feff}")).equals_no_case_ascii(name)
+  }))
+}
+
+// A byte-order mark before a quote is only valid CSV at the start of a file, so this reads a later
+// line as if it began one.
+fn has_headings_on(text: Str, line_number: Size) -> Bool {
+  line = text.split('\n').get(line_number - 1) else return false
+  var rows = csv.reader(line.trim_suffix("\r"), ',')
+  (line_number > 1 and rows.next() and has_headings(rows.row)) catch csv.ParseError(_) { false }
+}
+
+fn repeated_headings(line: Size) -> BadSheet {
+  BadSheet { message: "line {line}: the headings are repeated" }
+}
+
 // Moves to the next row that isn't blank, and returns whether there's one.
 fn next_filled(edit rows: csv.Reader) -> Bool {
   while rows.next() {
@@ -100,7 +123,7 @@ fn next_filled(edit rows: csv.Reader) -> Bool {
 }
 
 pub fn write(defects: [Defect]) -> Text {
-  var text = "id,description,trade,status,contractor,locations\n"
+  var text = column_names.join(",") + "\n"
   for found in defects {
     locations = found.locations.join(";")
     cells: [Str; 6] = [

@@ -88,10 +88,10 @@ test "a later row is refused as headings exactly when it has all six, however th
     }
 
     start = if has_byte_order_mark { "\u{feff}" } else { "" }
-    for ending in ["\n", "\r\n", "\r"] {
+    for ending in ["\n", "\r\n"] {
       rows: List<Text> = [
         heading.trim(),
-        "D1,\"a\nb\",T,S,,A",
+        "D1,\"a\nb\rc\",T,S,,A",
         start + cells.join(","),
         "D2,,T,S,,A",
       ]
@@ -99,6 +99,11 @@ test "a later row is refused as headings exactly when it has all six, however th
         == (lacking == names.size)
     }
   }
+}
+
+test "a carriage return alone doesn't end a row, or make the first one a repeat" {
+  expect complaint("{heading.trim()}\rD1,,T,S,,A\r")
+    == "{csv.ParseError { line: 1, kind: :bare_cr }}"
 }
 
 test "a mistake is reported with its line" {
