@@ -580,6 +580,42 @@ test "a location that's absurdly deep is refused, wherever it's given" with scen
   })
 }
 
+test "a Chinese semicolon is refused in a new location, and nowhere else" with scenarios {
+  headings = "id,description,trade,status,contractor,locations\n"
+  reason = "the location can't have a Chinese semicolon (only ; separates an import's locations)"
+  scenarios.run(main, autostart: false, () => {
+    expect output("init") == ""
+    empty = stored_bytes()
+    joined = "{headings}D1,Hollow tiles,Tiling,Open,Lim,Blk 1/L2/Hall\n"
+      + "D2,Leaking stack,Plumbing,Open,Tan,Blk 1/L2/Hall；Blk 2/L3/Hall\n"
+    expect run_command("site import -", input: joined)
+      == refusal(1, "nothing was imported: line 3: {reason}")
+    expect stored_bytes() == empty
+
+    rows = "{headings}D1,漏水；Hollow tiles,Tiling,Open,Lim；Tan,\"Blk 1/Hall, east;Blk 2\"\n"
+      + "id,description,trade,status,contractor,Blk 2\n"
+    expect run_command("site import -", input: rows)
+      == CommandResult { stdout: "2 added, 0 replaced\n" }
+
+    before = stored_bytes()
+    for command in ["amend D1", "add D2 --trade Paint --location A"] {
+      expect run_command("site {command} --status Closed --location 'Blk 1；Blk 2'")
+        == refusal(1, reason)
+    }
+
+    expect stored_bytes() == before
+    expect output("query --location 'Blk 1；Blk 2' --inside 'Blk 1；Blk 2' --json --plan pass")
+      == [
+        `{"total":0,"page":1,"pages":0,"defects":[],"counts":[{"category":"trade","choices":[]},`,
+        `{"category":"status","choices":[]},{"category":"contractor","choices":[]},`,
+        `{"category":"location","choices":[{"value":"Blk 1；Blk 2","count":0,"is_selected":true}]}],`,
+        `"plan":"pass"}`,
+        "\n",
+      ].join("")
+    expect output("export --location 'Blk 2'") == rows
+  })
+}
+
 test "a description that isn't UTF-8 is refused, and changes nothing" with scenarios {
   command = each("add D4 --trade Paint --status Open --location A", "amend D1")
   with_site(() => {
