@@ -157,7 +157,14 @@ pub fn Category.own_name(self, value: Str) -> Str {
   if self is :location and value.find_last('/') is some(at) { value[at + 1..] } else { value }
 }
 
+// Whether what was typed as one location is really several, with a Chinese semicolon between them.
+spec fn joins_places(typed: Str) -> Bool { typed.contains("；") }
+
 pub fn Defect.of(draft: Draft) -> Defect {
+  claim if succeeds {
+    every typed in draft.locations { not joins_places(typed) }
+  }
+
   claim if succeeds {
     every path in result.locations { level(:location, path) <= max_levels }
   }

@@ -1,3 +1,5 @@
+import ./samples { Place }
+
 const heading = "id,description,trade,status,contractor,locations\n"
 
 fn complaint(text: [u8]) -> Text {
@@ -104,6 +106,25 @@ test "a later row is refused as headings exactly when it has all six, however th
 test "a carriage return alone doesn't end a row, or make the first one a repeat" {
   expect complaint("{heading.trim()}\rD1,,T,S,,A\r")
     == "{csv.ParseError { line: 1, kind: :bare_cr }}"
+}
+
+test "a row counts under each place that it lists, or is refused for a Chinese semicolon" (
+  first: Place,
+  more: List<(Padding, Bool, Place)>,
+) {
+  var cell: Text = first.path
+  for (padding, is_chinese, place) in more {
+    cell.add("{padding.text}{if is_chinese { "；" } else { ";" }}{place.path}")
+  }
+
+  defects = read("{heading}D；1,a；b,T；,；S,C；C,{cell}") catch e {
+    expect cell.contains("；") and e.message.starts_with("line 2: the location")
+    return
+  }
+
+  for place in [first] + more.map(entry => entry.2) {
+    expect defects[0].choices(:location).has(place.path)
+  }
 }
 
 test "a mistake is reported with its line" {
