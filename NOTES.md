@@ -19,6 +19,7 @@
 11. An update changes only the defects that the same query would show at that moment, all together, and only if there are as many as I expected.
 12. An export, imported into an empty store, gives just the matching defects, in order, with every field the same. There are limits. A defect like these is exported as it is, and importing that file is refused whole, with the line:
    - One with a location of more than 32 levels, which only an older store can have.
+   - One with `；` in a location, which only an older store can have.
    - One whose row has all six headings.
 13. When I don't filter by contractor, the contractors' counts, including "(no contractor)", add up to the total.
 14. `--inside` never changes a count, the total or the page, and never adds a line to the list.
@@ -41,7 +42,7 @@
 - The place for `--inside` is trimmed and checked as a `--location` is, with the same messages.
 - A value that no defect has can be selected. It shows nothing.
 - Having no contractor is a choice like any other, and comes first among the contractors. A blank contractor in a filter selects it, and spaces alone are blank. A contractor who's really called "(no contractor)" or "-" is a different choice.
-- Only a location nests at its slashes. It can't have a blank part or a semicolon.
+- Only a location nests at its slashes. It can't have a blank part or a semicolon. A new one can't have a Chinese semicolon (U+FF1B) either, but a filter and `--inside` can.
 - An id or a name can't have a control character, or be blank unless it's a contractor. A description can, and a table shows it on one line.
 - `add` and `amend` refuse a description that isn't UTF-8. One that's already stored still loads, and doesn't stop an amendment of another field.
 - `amend --location` replaces all of a defect's locations.

@@ -54,8 +54,9 @@ D1 is in two rooms, and counts once for L2. Glazing stays in the list because it
     echo '{"status":["Open"],"page_size":5}' | facets tmp/site session
 
 - `query --inside PLACE` shortens the list of locations to that place, the places that hold it and the places inside it. It isn't a filter, so add `--location` to narrow the defects too. `--depth` still counts from the top. A selected location stays listed even outside the branch, with the places that hold it.
-- `import` adds defects, and replaces those whose ids are there already. It needs the six columns of examples/defects.csv, with semicolons between locations. A location can have at most 32 levels. The whole file is refused if a later row has all six headings, as when two exports have been joined.
-- `export` takes `query`'s four filters, and prints every match as CSV that `import` reads. Cells aren't altered, so a spreadsheet may take one that starts with `=` for a formula. A defect is exported as it is, even if `import` would then refuse the whole file, so amend such a one first. That's a defect whose row looks like the six headings, or one in an older store with a location of more than 32 levels.
+- `import` adds defects, and replaces those whose ids are there already. It needs the six columns of examples/defects.csv. Only `;` separates locations, and a comma is part of a name. The whole file is refused if a later row has all six headings, as when two exports have been joined.
+- A location can have at most 32 levels. `import`, `add` and `amend --location` also refuse one with a Chinese semicolon, `；`. Filters and `--inside` accept that, since an older store may have it, and other fields may have it too.
+- `export` takes `query`'s four filters, and prints every match as CSV that `import` reads. Cells aren't altered, so a spreadsheet may take one that starts with `=` for a formula. A defect is exported as it is, even if `import` would then refuse the whole file, so amend such a one first. That's a defect whose row looks like the six headings, or one in an older store with a location that has `；` or more than 32 levels.
 - `update` takes the same filters, and gives every match a `--set-trade`, `--set-status` or `--set-contractor`, as one edit. `--expect` is the total that you saw, and it's refused if a different number match by then. With no filter, every defect matches.
 - `session` is for a screen or another program. It keeps the store in memory, and answers each line with a line of JSON, as of the latest edit by any run. A query's fields are named like `query`'s options. It doesn't reread a snapshot that it has already loaded, so run `check` to find damage there.
 - `check` compares the stored lists with the defects, and `compact` rebuilds them.

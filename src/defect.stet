@@ -41,6 +41,7 @@ pub table Flaw      | message: Str {
   blank_part        | "can't have a blank part between slashes"
   control_character | "can't have a control character"
   semicolon         | "can't have a semicolon, which separates locations"
+  chinese_semicolon | "can't have a Chinese semicolon (only ; separates an import's locations)"
   too_deep          | "can't be more than 32 levels deep"
 }
 
@@ -74,6 +75,15 @@ fn clean_location(typed: Str) -> Text {
   }
 
   cleaned
+}
+
+// A filter isn't checked for the Chinese semicolon, since an older store may have such a place.
+fn new_locations(typed: [Text]) -> List<Text> {
+  if typed.any(path => path.contains("；")) {
+    fail BadName { field: Category.location.name, flaw: :chinese_semicolon }
+  }
+
+  Set.of(typed.map(path => clean_location(path))).keys()
 }
 
 fn clean_contractor(typed: Str) -> Text? {
@@ -177,7 +187,7 @@ pub fn Defect.of(draft: Draft) -> Defect {
     trade: Category.trade.clean(draft.trade),
     status: Category.status.clean(draft.status),
     contractor: clean_contractor(draft.contractor),
-    locations: Set.of(draft.locations.map(typed => clean_location(typed))).keys(),
+    locations: new_locations(draft.locations),
   }
 }
 
