@@ -893,6 +893,30 @@ test "an existing store has the choice of no contractor at once, and reading doe
   })
 }
 
+// The program wrote this while it still took D1's location of 33 levels, and D2's with a Chinese
+// semicolon.
+const old_locations_store: [u8] = embed "../test/stores/old_locations.db"
+
+test "a stored location that's now refused is kept by an amendment, and exported as it is"
+    with scenarios {
+  (id, trade, rest, reason) = each(
+    ("D1", "Tiling", "Lim,{"a/".repeat(32)}a;B", "can't be more than 32 levels"),
+    ("D2", "Plumbing", Text(",Blk 1/L2/Hall；Blk 2/L3/Hall"), "can't have a Chinese semicolon"),
+  )
+  with_site(() => {
+    scenarios.write_file("site/defects.db", old_locations_store)
+    _ = output("amend {id} --status X")
+    exported = output("export --status X")
+    expect exported.lines()[1..] == ["{id},,{trade},X,{rest}"]
+
+    refused = run_command("site import -", input: exported)
+    expect refused.exit_code == 1 and refused.stderr.contains("line 2: the location {reason}")
+    expect output(
+      "query --location 'Blk 1/L2/Hall；Blk 2' --inside 'Blk 1/L2/Hall；Blk 2' --depth 4"
+    ).ends_with("      [x] Hall；Blk 2 (1)\n        [ ] L3 (1)\n")
+  })
+}
+
 test "a session reports a wrong query, and goes on" with scenarios {
   with_site(() => {
     outcome = run_command(
