@@ -1,7 +1,7 @@
 // Turns what a coordinator asks for into edits, or refuses it.
 import cli
 import system
-import ./defect { Defect, Draft, NewNames }
+import ./defect { Category, Defect, Draft, NewNames }
 import ./index { Index }
 import ./query { Filters }
 import ./register { Edit, Register }
@@ -66,8 +66,31 @@ pub fn find(register: Register, typed_id: Str) -> read Defect {
   register.get(id) else fail Refusal.unknown(id)
 }
 
+spec fn Amendment.is_acceptable(self) -> Bool {
+  NewNames.of(@trade, @status, @contractor) succeeds
+    and (@description is not some(given) or typed_description(given) succeeds)
+    and every typed in @location {
+      Category.location.clean(typed) succeeds and not defect.joins_places(typed)
+    }
+}
+
 // Changes the fields that are given, and keeps the rest.
 pub fn amend(register: Register, id: Str, fields: Amendment) -> Edit {
+  // Only what's given can stop it, whatever the defect has in its other fields.
+  claim if find(register, id) succeeds and fields.is_acceptable() { succeeds }
+
+  // A field that isn't given stays just as it's stored.
+  claim if succeeds {
+    stored = find(register, id)
+    result is :put(new)
+      and new.id == stored.id
+      and (fields.description is not none or new.description == stored.description)
+      and (fields.trade is not none or new.trade == stored.trade)
+      and (fields.status is not none or new.status == stored.status)
+      and (fields.contractor is not none or new.contractor == stored.contractor)
+      and (not fields.location.is_empty() or new.locations == stored.locations)
+  }
+
   current = find(register, id)
   :put(Defect.of(Draft {
     id: current.id,

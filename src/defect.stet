@@ -168,7 +168,7 @@ pub fn Category.own_name(self, value: Str) -> Str {
 }
 
 // Whether what was typed as one location is really several, with a Chinese semicolon between them.
-spec fn joins_places(typed: Str) -> Bool { typed.contains("；") }
+pub spec fn joins_places(typed: Str) -> Bool { typed.contains("；") }
 
 pub fn Defect.of(draft: Draft) -> Defect {
   claim if succeeds {
