@@ -44,8 +44,8 @@
 - Having no contractor is a choice like any other, and comes first among the contractors. A blank contractor in a filter selects it, and spaces alone are blank. A contractor who's really called "(no contractor)" or "-" is a different choice.
 - Only a location nests at its slashes. It can't have a blank part or a semicolon. A new one can't have a Chinese semicolon (U+FF1B) either, but a filter and `--inside` can.
 - An id or a name can't have a control character, or be blank unless it's a contractor. A description can, and a table shows it on one line.
-- `add` and `amend` refuse a description that isn't UTF-8. One that's already stored still loads, and doesn't stop an amendment of another field.
-- `amend --location` replaces all of a defect's locations.
+- `add` and `amend` refuse a description that isn't UTF-8. One that's already stored still loads.
+- `amend --location` replaces all of a defect's locations. A field that an amendment doesn't give is kept as it's stored, and isn't checked.
 - An option that takes one value is refused if it's repeated.
 - An import is refused whole if a row is wrong or an id is on two rows. It ignores blank rows, extra columns and the case of headings.
 - An import is refused whole if a later row has all six headings among its cells, in any order, ignoring case, spaces at their ends and a leading byte-order mark. That's the reason given even if the row has more or fewer cells than the first. `add` and `amend` don't refuse such a defect.

@@ -55,7 +55,7 @@ D1 is in two rooms, and counts once for L2. Glazing stays in the list because it
 
 - `query --inside PLACE` shortens the list of locations to that place, the places that hold it and the places inside it. It isn't a filter, so add `--location` to narrow the defects too. `--depth` still counts from the top. A selected location stays listed even outside the branch, with the places that hold it.
 - `import` adds defects, and replaces those whose ids are there already. It needs the six columns of examples/defects.csv. Only `;` separates locations, and a comma is part of a name. The whole file is refused if a later row has all six headings, as when two exports have been joined.
-- A location can have at most 32 levels. `import`, `add` and `amend --location` also refuse one with a Chinese semicolon, `；`. Filters and `--inside` accept that, since an older store may have it, and other fields may have it too.
+- A location can have at most 32 levels. `import`, `add` and `amend --location` also refuse one with a Chinese semicolon, `；`. Filters and `--inside` accept that, since an older store may have it, and other fields may have it too. An amendment with no `--location` keeps the stored ones, whatever they are.
 - `export` takes `query`'s four filters, and prints every match as CSV that `import` reads. Cells aren't altered, so a spreadsheet may take one that starts with `=` for a formula. A defect is exported as it is, even if `import` would then refuse the whole file, so amend such a one first. That's a defect whose row looks like the six headings, or one in an older store with a location that has `；` or more than 32 levels.
 - `update` takes the same filters, and gives every match a `--set-trade`, `--set-status` or `--set-contractor`, as one edit. `--expect` is the total that you saw, and it's refused if a different number match by then. With no filter, every defect matches.
 - `session` is for a screen or another program. It keeps the store in memory, and answers each line with a line of JSON, as of the latest edit by any run. A query's fields are named like `query`'s options. It doesn't reread a snapshot that it has already loaded, so run `check` to find damage there.
@@ -123,7 +123,7 @@ The lists are *right* when each defect is on the lists for its own trade, status
 Two limits apply throughout:
 
 - The proofs about queries, exports and updates assume that the lists are right. Edits are proved to keep them so, but a load trusts saved lists whose checksums are good. Only `check` compares them with the defects.
-- The proofs start after a request has been read and its names have been trimmed and checked, and they stop before anything is printed. The steps on either side are only tested.
+- The proofs start after a request has been read, and most after its names have been trimmed and checked. They stop before anything is printed. The steps on either side are only tested.
 
 Proved of a query, under either plan:
 
@@ -141,6 +141,11 @@ Proved of `export` and `update`:
 - An update replaces each match that its new values would change, and no other defect. A field with no new value stays as it was.
 
 It's only tested that these two commands pass each option on to the right place: that `--trade` filters by trade, for example, and that `--set-status` sets the status.
+
+Proved of new and amended defects:
+
+- No location that's typed with `；` is accepted for one.
+- An amendment is refused exactly when its defect isn't found or a value that it gives is refused. It keeps every other field as it's stored. That the given values reach their fields is only tested.
 
 Proved of the defects and lists in memory:
 
@@ -175,7 +180,7 @@ Also only tested:
 - The commands for backing up and restoring, as they're printed above: with damaged and missing files, with no room, and with each step failing in turn.
 - That older stores have the same answers, and the choice of no contractor, on files that older programs wrote.
 - An export's CSV, and that importing it gives the same defects, apart from those that `import` refuses (see `export`, above).
-- Turning a command line, JSON or CSV into a query or edits, and trimming and checking names and descriptions. Two parts of that are proved: a location that's too deep is refused, and a blank contractor is the only one that selects "(no contractor)".
+- Turning a command line, JSON or CSV into a query or edits, and trimming and checking names and descriptions. That includes refusing a second row of headings. Besides the above, two parts are proved: a location that's too deep is refused, and a blank contractor is the only one that selects "(no contractor)".
 - That defects stay in the order in which they were added.
 - The order of choices, the choice of plan and the printed output.
 

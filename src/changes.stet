@@ -76,8 +76,8 @@ spec fn Amendment.is_acceptable(self) -> Bool {
 
 // Changes the fields that are given, and keeps the rest.
 pub fn amend(register: Register, id: Str, fields: Amendment) -> Edit {
-  // Only what's given can stop it, whatever the defect has in its other fields.
-  claim if find(register, id) succeeds and fields.is_acceptable() { succeeds }
+  // It's refused just for what's given, whatever the defect has in its other fields.
+  claim succeeds == (find(register, id) succeeds and fields.is_acceptable())
 
   // A field that isn't given stays just as it's stored.
   claim if succeeds {
@@ -92,18 +92,11 @@ pub fn amend(register: Register, id: Str, fields: Amendment) -> Edit {
   }
 
   current = find(register, id)
-  :put(Defect.of(Draft {
-    id: current.id,
-    description: if fields.description is some(given) {
-      typed_description(given)
-    } else {
-      current.description
-    },
-    trade: fields.trade else current.trade,
-    status: fields.status else current.status,
-    contractor: fields.contractor else current.contractor else "",
-    locations: if fields.location.is_empty() { current.locations } else { fields.location },
-  }))
+  description = fields.description.map(given => typed_description(given))
+  var amended = current.with_names(NewNames.of(fields.trade, fields.status, fields.contractor))
+  if description is some(typed) { amended.set_description(typed) }
+  if not fields.location.is_empty() { amended.set_locations(fields.location) }
+  :put(amended)
 }
 
 pub fn remove(register: Register, id: Str) -> Edit { :remove(find(register, id).id) }

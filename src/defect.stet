@@ -191,6 +191,14 @@ pub fn Defect.of(draft: Draft) -> Defect {
   }
 }
 
+pub fn Defect.set_description(edit self, typed: Str) { @description = unicode.trim(typed) }
+
+pub fn Defect.set_locations(edit self, typed: [Text]) {
+  require not typed.is_empty()
+
+  @locations = new_locations(typed)
+}
+
 // Checked and trimmed names to give to defects. A field that's none is left as it is.
 pub type NewNames {
   pub readonly trade: Text?,
