@@ -1,12 +1,12 @@
 # Notes
 
 ## Open questions
-- Should `--inside` hide a selected location that's outside its branch? The ticket lists only the branch, but SPEC.md and rule 3 keep a selected choice visible. For now it stays listed, with the places that hold it, as it does under `--depth`.
+None.
 
 ## Rules that must always hold
 1. The count beside a choice is the number of defects that I get if I choose it alone in its category and keep my other filters.
 2. A defect counts once for a place, however many rooms in that place it's tagged in.
-3. A choice that I've selected stays visible, even at zero.
+3. A choice that I've selected stays visible, even at zero or outside the branch of `--inside`.
 4. The pages hold every defect that passes my filters, once, and no others.
 5. The answer is the same whichever way the engine works it out.
 6. An edit that was confirmed is never lost. One that was cut short by a kill or a power cut is there whole or not at all, and the lists agree with the defects either way.
