@@ -160,7 +160,7 @@ Proved of saving:
 
 - `add`, `amend`, `update`, `remove` and `import` succeed only once their edits are saved, in one of two ways. Either the edits are added whole to the end of the log and synced, and then a mark is written and synced. Or a new snapshot is written and synced, and then replaces the file by Stet's durable rename, which is taken on trust.
 - A new snapshot is made from the defects that were just loaded, changed only by the edits that are being saved.
-- An edit is saved through the same open folder that its store was loaded from, and only after a check that the file hasn't been replaced. That the check notices a replacement is only tested.
+- An edit is saved through the folder that was opened for its load, and only after a check that the file hasn't been replaced. It's only tested that the load reads that folder's file, and that the check notices a replacement.
 - If there are no edits, nothing is written. `init` saves only by Stet's call that refuses to replace a file.
 - No command has another way to write a file. `query`, `export`, `show`, `check` and `session` never write to one.
 
