@@ -4,29 +4,21 @@
 None.
 
 ## Rules that must always hold
-1. The count beside a choice is the number of defects that I get if I choose it alone in its category and keep my other filters.
-2. A defect counts once for a place, however many rooms in that place it's tagged in.
-3. A choice that I've selected stays visible, even at zero or outside the branch of `--inside`.
-4. The pages hold every defect that passes my filters, once, and no others.
-5. The answer is the same whichever way the engine works it out.
-6. An edit that was confirmed is never lost. One that was cut short by a kill or a power cut is there whole or not at all, and the lists agree with the defects either way.
-7. Damaged bytes are never answered from.
-   - A command that reads a store whose bytes have changed reports it as damaged, with exit code 3, and doesn't answer or write over it. That includes starting a session. Damage that loses nothing may be answered rightly instead.
-   - A session that's already open looks at the file's length, its header and its log again before each answer. If those are damaged, it ends with the same report and no answer. It doesn't reread its snapshot. So if only the snapshot has been overwritten, it doesn't notice, and goes on answering rightly from the copy that it checked. A new snapshot is checked in full.
-8. If an edit that was confirmed is missing from the file, I'm told, and never given counts without it. That's damage, however much was cut off or overwritten. A whole earlier copy that's put back isn't, even under an open session.
-9. A kill or a power cut never makes a sound store look damaged, and it needs no repair by hand.
-10. My existing stores give the same answers as before, even one that a crash left, except that they have the choice "(no contractor)" at once. Reading doesn't change them. Rule 8 covers one from its next confirmed edit or `compact`.
-11. An update changes only the defects that the same query would show at that moment, all together, and only if there are as many as I expected.
-12. An export, imported into an empty store, gives just the matching defects, in order, with every field the same. There are limits. A defect like these is exported as it is, and importing that file is refused whole, with the line:
-   - One with a location of more than 32 levels, which only an older store can have.
-   - One with `；` in a location, which only an older store can have.
-   - One whose row has all six headings.
-13. When I don't filter by contractor, the contractors' counts, including "(no contractor)", add up to the total.
-14. `--inside` never changes a count, the total or the page, and never adds a line to the list.
-15. An edit never changes a store that it didn't read.
-   - If the folder is renamed, replaced or relinked while a command that writes is running or waiting, it changes the store that it read, or exits with 2 and changes nothing.
-   - If `defects.db` is replaced without `flock`, the file that was put there keeps its bytes, except in the instant before a write. README.md gives that limit.
-16. A backup or restore that fails leaves my last good copy as it was. README.md's commands replace a file only with a whole copy that has passed `check`.
+1. The count beside a choice is the number of defects that I get if I choose it alone in its category and keep my other filters. So a defect counts once for a place, however many of its rooms it's tagged in. And when I don't filter by contractor, the contractors' counts, including "(no contractor)", add up to the total.
+2. A choice that I've selected stays visible, even at zero, below `--depth` or outside the branch of `--inside`.
+3. The pages hold every defect that passes my filters, once, and no others.
+4. The counts, the total and the page are the same whichever way the engine works them out, and with any `--depth` or `--inside`. Those two only shorten the list of locations.
+5. An edit that was confirmed is never lost. One that was cut short by a kill or a power cut is there whole or not at all. Either way the lists agree with the defects, and the store neither looks damaged nor needs repair by hand.
+6. I'm never answered from a damaged store: one whose bytes have changed, or that has lost any part of a confirmed edit. A whole earlier copy that's put back isn't damaged, even under an open session.
+   - A command that reads one reports it with exit code 3, and doesn't answer or write over it. That includes starting a session. Damage that loses nothing may be answered rightly instead.
+   - A session that's already open looks at the file's length, its header and its log again before each answer. If those are damaged, it ends with the same report and no answer. It checks a new snapshot in full, but doesn't reread the one that it has. So if only that has been overwritten, it goes on answering rightly from the copy that it checked.
+7. A store that an earlier version wrote opens with all its defects, even one that a crash left, and reading never changes a store. One in the `facets1` format can't show that its last edits are lost, so rule 6 covers that loss only from its next confirmed edit or `compact`.
+8. An update changes only the defects that the same query would show at that moment, all together, and only if there are as many as I expected.
+9. An export, imported into an empty store, gives just the matching defects, in order, with every field the same. The exceptions are a defect whose row has all six headings, and one in an older store with a location that has `；` or more than 32 levels. Those are exported as they are, and importing that file is refused whole, with the line.
+10. An edit never changes a store that it didn't read.
+    - If the folder is renamed, replaced or relinked while a command that writes is running or waiting, it changes the store that it read, or exits with 2 and changes nothing.
+    - If `defects.db` is replaced without `flock`, the file that was put there keeps its bytes, except in the instant before a write. README.md gives that limit.
+11. A backup or restore that fails leaves my last good copy as it was. README.md's commands replace a file only with a whole copy that has passed `check`.
 
 ## Other rules
 - Choices in one category widen: a defect needs any one of them. It has to pass every category that has a choice.
@@ -37,7 +29,6 @@ None.
 - Defects are listed in the order that they were added. Amending or replacing one keeps its place.
 - A page past the last is empty, and still has the counts.
 - Choices are sorted by name, ignoring the case of A to Z, with numbers by value, so L2 comes before L10.
-- `--depth` only shortens the list of locations. It changes no count, and never hides a selected one.
 - `--inside` keeps just the listed locations that are its place, hold it or are inside it, and those that are selected or hold a selected one. So its own place is hidden at zero or below `--depth`, like any other, and the places that hold it can be listed even if no defect has it.
 - The place for `--inside` is trimmed and checked as a `--location` is, with the same messages.
 - A value that no defect has can be selected. It shows nothing.

@@ -176,7 +176,7 @@ Also only tested:
 - That a confirmed edit survives, and an interrupted one is whole or absent. The tests simulate a kill, a power cut and a failing disk at each file operation, for an append, a large import or update, the edit that overfills the log, the first edit after a crash and the first to an older store. They also try runs of several faults, and kill real processes.
 - That commands take turns, so no edit comes between an update's counting and its change, and that a dozen busy readers don't keep an edit out.
 - That an edit changes only the store that it read. The tests switch the link, rename the folders, and move or copy another file into place, before each file operation of each command that writes. They also switch large stores under real processes.
-- What damage does to a command and to an open session (NOTES.md, rules 7 and 8), by changing each byte of a small store in turn, and by cutting off or overwriting each length of its end. Also that a session follows other runs' edits, and a restored copy.
+- What damage does to a command and to an open session (NOTES.md, rule 6), by changing each byte of a small store in turn, and by cutting off or overwriting each length of its end. Also that a session follows other runs' edits, and a restored copy.
 - The commands for backing up and restoring, as they're printed above: with damaged and missing files, with no room, and with each step failing in turn.
 - That older stores have the same answers, and the choice of no contractor, on files that older programs wrote.
 - An export's CSV, and that importing it gives the same defects, apart from those that `import` refuses (see `export`, above).
