@@ -70,6 +70,66 @@ test "a query shows a page, and each choice's count under the other filters" wit
   })
 }
 
+test "a later page and the choices keep their order after a removal and a compaction"
+    with scenarios {
+  rows = """
+    id,description,trade,status,contractor,locations
+    D10,Hollow tiles,Tiling,Open,Lim,Blk 10/L2
+    D2,"Dripping tap
+      under the sink",plumbing,Open,,Blk 2/L10/Bath;Blk 2/L10/Yard
+    D3,Cracked pane,Glazing,Closed,Ong,Blk 3
+    D4,Slow drain,Plumbing,Closed,Ravi s/o Muthu,Blk 2/L2
+    D1,Door sticks,doors,Open,Lim,Blk 2/L10/Bath
+
+    """
+  scenarios.run(main, autostart: false, () => {
+    expect run_command("site query")
+      == refusal(2, "there's no store in that folder (init makes one)")
+    expect output("init") == ""
+    expect run_command("site import -", input: rows)
+      == CommandResult { stdout: "5 added, 0 replaced\n" }
+    expect run_command("site remove D2 D9") == refusal(1, "there's no defect D9")
+    expect output("remove D3") == ""
+    expect output("compact") == ""
+    expect output("show D2") == """
+      ID  TRADE     STATUS  CONTRACTOR  LOCATIONS                       DESCRIPTION
+      D2  plumbing  Open    -           Blk 2/L10/Bath; Blk 2/L10/Yard  Dripping tap under the sink
+
+      """
+    expect output("query --page 2 --page-size 2") == """
+      4 defects, page 2 of 2
+      ID  TRADE     STATUS  CONTRACTOR      LOCATIONS       DESCRIPTION
+      D4  Plumbing  Closed  Ravi s/o Muthu  Blk 2/L2        Slow drain
+      D1  doors     Open    Lim             Blk 2/L10/Bath  Door sticks
+
+      trade
+        [ ] doors (1)
+        [ ] Plumbing (1)
+        [ ] plumbing (1)
+        [ ] Tiling (1)
+
+      status
+        [ ] Closed (1)
+        [ ] Open (3)
+
+      contractor
+        [ ] (no contractor) (1)
+        [ ] Lim (2)
+        [ ] Ravi s/o Muthu (1)
+
+      location
+        [ ] Blk 2 (3)
+          [ ] L2 (1)
+          [ ] L10 (2)
+            [ ] Bath (2)
+            [ ] Yard (1)
+        [ ] Blk 10 (1)
+          [ ] L2 (1)
+
+      """
+  })
+}
+
 test "no contractor is counted under the other filters, so the contractors add up" with scenarios {
   rows = """
     id,description,trade,status,contractor,locations
@@ -129,6 +189,17 @@ test "each refusal has its message and exit code, and changes nothing" with scen
   })
 }
 
+test "a folder without the store's file has no store, for a reader or a writer" with scenarios {
+  command = each("query", "session", "remove D1", "compact")
+  with_site(() => {
+    meddle(() => io.remove("site/defects.db"))
+    for folder in ["site", "typo"] {
+      expect run_command("{folder} {command}")
+        == refusal(2, "there's no store in that folder (init makes one)")
+    }
+  })
+}
+
 test "an amendment changes only the fields that it gives" with scenarios {
   with_site(() => {
     _ = output("amend D1 --status Closed")
@@ -138,6 +209,20 @@ test "an amendment changes only the fields that it gives" with scenarios {
     expect output("show D1").ends_with("D1  Paint  Closed  -           B/L1       Peeling\n")
     expect output("query --status Closed").contains("location\n  [ ] B (2)\n    [ ] L1 (1)\n")
     expect run_command("site amend D9 --status Open") == refusal(1, "there's no defect D9")
+  })
+}
+
+test "an edit with several faults is refused for the first, in the order of the fields"
+    with scenarios {
+  command = each("add D4", "amend D1")
+  (options, reason) = each(
+    ("--trade '' --status '' --contractor 'a\tb'", "the trade can't be blank"),
+    ("--trade T --status '' --contractor 'a\tb'", "the status can't be blank"),
+    ("--trade T --status S --contractor 'a\tb'", "the contractor can't have a control character"),
+    ("--trade T --status S", "the location can't have a blank part between slashes"),
+  )
+  with_site(() => {
+    expect run_command("site {command} --location A//B {options}") == refusal(1, reason)
   })
 }
 
@@ -934,6 +1019,39 @@ test "a session reports a wrong query, and goes on" with scenarios {
       `{"error":"must be JSON, but is empty"}`,
       output("query --json").trim(),
     ]
+  })
+}
+
+test "a session reports the first of a query's faults" with scenarios {
+  with_site(() => {
+    expect run_command("site session", input: `{"trade":1,"page":"x"}`).stdout
+      == `{"error":"\"trade\": must be a list"}` + "\n"
+  })
+}
+
+test "an open session ends if its file or its folder is taken away" with scenarios {
+  (is_whole_folder, message) = each(
+    (false, `"site/defects.db": no such file or folder`),
+    (true, "there's no store in that folder (init makes one)"),
+  )
+  with_site(() => {
+    process = open_session()
+    meddle(() => if is_whole_folder {
+      io.remove_tree("site")
+    } else {
+      io.remove("site/defects.db")
+    })
+
+    process.type_text("\{}\n")
+    expect process.wait_for_exit(1s) == 2 and process.stderr() == "facets: {message}\n"
+  })
+}
+
+test "the help says that a query's filters show defects, and that the others' match them"
+    with scenarios {
+  (command, verb) = each(("query", "show"), ("export", "match"), ("update", "match"))
+  scenarios.run(main, autostart: false, () => {
+    expect output("{command} --help").contains(" {verb} this trade (can be repeated)\n")
   })
 }
 
