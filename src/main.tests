@@ -1,44 +1,23 @@
 // These tests run the real main on a simulated machine.
 import server/scenarios {
-  CommandResult, check_all_or_nothing, check_concurrent, run_command, start_command, becomes_true,
-  main_host,
+  CommandResult, check_concurrent, run_command, start_command, becomes_true,
 }
 import bytes
 import file_changes
 import file_details
 import sim
+import ./commands/site {
+  Action, check_whole_or_absent, damage_at, damage_description, meddle, no_store, open_session,
+  output, refusal, store_path, stored_bytes, walk_csv, with_imported, with_site, write_store,
+}
 import ./frames { Place }
 import ./header
 import ./index { Snapshot }
+import ./samples { headings }
 
-// Runs a command on the store, and returns its output. It has to succeed.
-fn output(arguments: Str) -> Text {
-  outcome = run_command("site {arguments}")
-  expect outcome.stderr == "" and outcome.exit_code == 0
-  outcome.stdout
-}
-
-fn refusal(exit_code: u8, message: Str) -> CommandResult {
-  CommandResult { exit_code, stderr: "facets: {message}\n" }
-}
-
-const walk_csv = """
-  id,description,trade,status,contractor,locations
-  D4,Loose socket,Electrical,Open,Tan,A/L2/Hall
-  D1,Hollow tiles,Tiling,Closed,Lim,A/L2/Bath
-  """
-
-// Runs a test's commands on a store that has three defects.
-fn with_site(scene: fn()) {
-  scenarios.run(main, autostart: false, files: [("walk.csv", walk_csv)], () => {
-    _ = output("init")
-    _ = output(
-      "add D1 --trade Tiling --status Open --contractor Lim --location A/L2/Bath --location A/L2/Hall --description 'Hollow tiles'"
-    )
-    _ = output("add D2 --trade Paint --status Open --location A/L10")
-    _ = output("add D3 --trade Tiling --status Closed --contractor Tan --location B")
-    scene()
-  })
+// Runs a test's commands on a machine that has the program and these files, and no store yet.
+pub fn with_machine(files: [(Str, [u8])] = [], scene: fn()) {
+  scenarios.run(main, autostart: false, files: files, scene)
 }
 
 test "a query shows a page, and each choice's count under the other filters" with scenarios {
@@ -72,8 +51,7 @@ test "a query shows a page, and each choice's count under the other filters" wit
 
 test "a later page and the choices keep their order after a removal and a compaction"
     with scenarios {
-  rows = """
-    id,description,trade,status,contractor,locations
+  rows = headings + """
     D10,Hollow tiles,Tiling,Open,Lim,Blk 10/L2
     D2,"Dripping tap
       under the sink",plumbing,Open,,Blk 2/L10/Bath;Blk 2/L10/Yard
@@ -82,9 +60,8 @@ test "a later page and the choices keep their order after a removal and a compac
     D1,Door sticks,doors,Open,Lim,Blk 2/L10/Bath
 
     """
-  scenarios.run(main, autostart: false, () => {
-    expect run_command("site query")
-      == refusal(2, "there's no store in that folder (init makes one)")
+  with_machine(() => {
+    expect run_command("site query") == no_store()
     expect output("init") == ""
     expect run_command("site import -", input: rows)
       == CommandResult { stdout: "5 added, 0 replaced\n" }
@@ -131,16 +108,13 @@ test "a later page and the choices keep their order after a removal and a compac
 }
 
 test "no contractor is counted under the other filters, so the contractors add up" with scenarios {
-  rows = """
-    id,description,trade,status,contractor,locations
+  rows = headings + """
     D1,Hollow tiles,Tiling,Open,Lim,Blk 1/L2/Bath;Blk 1/L2/Hall
     D2,Dripping tap,Plumbing,Open,Tan,Blk 1/L2/Bath
     D3,Slow drain,plumbing,Open,Tan,Blk 1/L3
     D4,Cracked pane,Glazing,Closed,,Blk 2
     """
-  scenarios.run(main, autostart: false, files: [("defects.csv", rows)], () => {
-    _ = output("init")
-    _ = output("import defects.csv")
+  with_imported(rows, added: 4, () => {
     _ = output("add D5 --trade Tiling --status Open --location 'Blk 2' --description 'Café 漏水'")
     answer = output("query --trade Plumbing --trade Tiling --status Open")
     expect answer.starts_with("3 defects,")
@@ -178,25 +152,20 @@ test "each refusal has its message and exit code, and changes nothing" with scen
       == refusal(1, "the location can't be blank")
     expect run_command("site query --trade ''") == refusal(1, "the trade can't be blank")
     expect run_command("site init") == refusal(1, "there's already a store in that folder")
-    expect run_command("typo query")
-      == refusal(2, "there's no store in that folder (init makes one)")
+    expect run_command("typo query") == no_store()
     expect run_command("site query --page 0").exit_code == 2
     expect output("query") == before
 
-    scenarios.write_file("site/defects.db", "something else")
-    expect run_command("site query")
-      == refusal(3, "the store is damaged at or after byte 0, so restore it from a backup")
+    write_store("something else")
+    expect run_command("site query") == damage_at(0)
   })
 }
 
 test "a folder without the store's file has no store, for a reader or a writer" with scenarios {
   command = each("query", "session", "remove D1", "compact")
   with_site(() => {
-    meddle(() => io.remove("site/defects.db"))
-    for folder in ["site", "typo"] {
-      expect run_command("{folder} {command}")
-        == refusal(2, "there's no store in that folder (init makes one)")
-    }
+    meddle(() => io.remove(store_path))
+    for folder in ["site", "typo"] { expect run_command("{folder} {command}") == no_store() }
   })
 }
 
@@ -247,13 +216,8 @@ test "defects are removed all or none, and compacting erases them" with scenario
     before = output("query")
     _ = output("compact")
     expect output("query") == before
-    expect scenarios.read_file_bytes("site/defects.db") is some(saved)
-      and not saved.contains("Hollow")
+    expect not stored_bytes().contains("Hollow")
   })
-}
-
-fn stored_bytes() -> List<u8> {
-  scenarios.read_file_bytes("site/defects.db") else panic("there's a store")
 }
 
 test "check reports wrong lists that have good checksums, and compact mends them" with scenarios {
@@ -271,7 +235,7 @@ test "check reports wrong lists that have good checksums, and compact mends them
     var snapshot = bytes.try_decode<Snapshot>(payload) else panic("it reads back")
     snapshot.facets[0].lists.swap(0, 1)
     forged = saved[..start.offset] + frames.frame(start, bytes.encode(snapshot))
-    scenarios.write_file("site/defects.db", forged)
+    write_store(forged)
     expect run_command("site check")
       == refusal(3, "the lists disagree with defect D1 (compact rebuilds them)")
 
@@ -296,7 +260,6 @@ test "an import adds and replaces defects, or does nothing if a row is wrong" wi
 }
 
 test "two exports that are joined are refused at the second row of headings" with scenarios {
-  headings = "id,description,trade,status,contractor,locations\n"
   first = "D1,Hollow tiles,Tiling,Open,Lim,Blk 1/L2/Hall\n"
   (joined, line) = each(
     ("{headings}{first}{headings}D2,Dripping tap,Plumbing,Open,Tan,Blk 2\n", 3),
@@ -322,27 +285,26 @@ test "an import with no rows leaves the store's bytes as they are" with scenario
   with_site(() => {
     // The last two are an old store, and one that a crash left.
     for before in [stored_bytes(), copy old_store, copy old_store[..old_seal - 1]] {
-      scenarios.write_file("site/defects.db", before)
-      expect run_command("site import -", input: walk_csv.lines()[0])
+      write_store(before)
+      expect run_command("site import -", input: headings.trim())
         == CommandResult { stdout: "0 added, 0 replaced\n" }
       expect stored_bytes() == before
     }
 
     damage_description()
-    expect run_command("site import -", input: walk_csv.lines()[0]) == damage_at(8)
+    expect run_command("site import -", input: headings.trim()) == damage_at(8)
   })
 }
 
 test "an export has each match once, in order, and always has the headings" with scenarios {
   with_site(() => {
     before = stored_bytes()
-    expect output("export --location A/L2/Bath --location A") == """
-      id,description,trade,status,contractor,locations
+    expect output("export --location A/L2/Bath --location A") == headings + """
       D1,Hollow tiles,Tiling,Open,Lim,A/L2/Bath;A/L2/Hall
       D2,,Paint,Open,,A/L10
 
       """
-    expect output("export --contractor '' --status Closed") == "{walk_csv.lines()[0]}\n"
+    expect output("export --contractor '' --status Closed") == headings
     expect stored_bytes() == before
   })
 }
@@ -360,7 +322,7 @@ test "an export imports into an empty store as the same defects, from an old sto
     with scenarios {
   saved = each(old_store, unlisted_store)
   with_site(() => {
-    scenarios.write_file("site/defects.db", saved)
+    write_store(saved)
     expect run_command("copy init").exit_code == 0
     expect run_command("copy import -", input: output("export")).exit_code == 0
     expect run_command("copy query --json").stdout == output("query --json")
@@ -423,15 +385,14 @@ test "an update that's refused or changes nothing leaves the store's bytes as th
   with_site(() => {
     // The last two are an old store, and one that a crash left.
     for before in [stored_bytes(), copy old_store, copy old_store[..old_seal - 1]] {
-      scenarios.write_file("site/defects.db", before)
+      write_store(before)
       expect run_command("site update {options}") == outcome
       expect stored_bytes() == before
     }
   })
 }
 
-const estate_csv = """
-  id,description,trade,status,contractor,locations
+const estate_csv = headings + """
   D1,"Hollow tiles, two rooms",Tiling,Open,,Blk 1/L2/Bath; Blk 1/L2/Hall
   D2,Dripping tap,Plumbing,Open,-,Blk 1/L2/Bath
   D3,"Chipped 12"" tile
@@ -443,9 +404,7 @@ const estate_csv = """
   """
 
 test "a coordinator finds unassigned work, hands it out and exports the list" with scenarios {
-  scenarios.run(main, autostart: false, files: [("defects.csv", estate_csv)], () => {
-    _ = output("init")
-    expect output("import defects.csv") == "6 added, 0 replaced\n"
+  with_imported(estate_csv, added: 6, () => {
     expect run_command("site update --trade Tiling --set-status Closed")
       == refusal(2, "--expect is needed (see --help)")
 
@@ -478,8 +437,7 @@ test "a coordinator finds unassigned work, hands it out and exports the list" wi
       """
 
     expect output("{hand_out} --expect 3") == "3 matched, 2 changed\n"
-    expect output("export --contractor Lim --contractor ''") == """
-      id,description,trade,status,contractor,locations
+    expect output("export --contractor Lim --contractor ''") == headings + """
       D1,"Hollow tiles, two rooms",Tiling,In progress,Lim,Blk 1/L2/Bath;Blk 1/L2/Hall
       D3,"Chipped 12"" tile
       by the door",Tiling,In progress,Lim,Blk 1/L2/Hall
@@ -504,8 +462,7 @@ test "a coordinator finds unassigned work, hands it out and exports the list" wi
   })
 }
 
-const floors_csv = """
-  id,description,trade,status,contractor,locations
+const floors_csv = headings + """
   D1,Hollow tiles,Tiling,Open,Lim,Blk 1/L2/Bath;Blk 1/L2/Hall
   D2,Dripping tap,Plumbing,Closed,Tan,Blk 1/L2/Yard
   D3,Stained grout,Tiling,Open,,Blk 1/L20/Bath
@@ -514,16 +471,8 @@ const floors_csv = """
 
   """
 
-fn with_floors(scene: fn()) {
-  scenarios.run(main, autostart: false, files: [("defects.csv", floors_csv)], () => {
-    expect output("init") == ""
-    expect output("import defects.csv") == "5 added, 0 replaced\n"
-    scene()
-  })
-}
-
 test "--inside lists one branch of the locations, and filters nothing" with scenarios {
-  with_floors(() => {
+  with_imported(floors_csv, added: 5, () => {
     expect output("query --status Open --inside ' Blk 1 / L2 '") == """
       4 defects, page 1 of 1
       ID  TRADE     STATUS  CONTRACTOR  LOCATIONS                     DESCRIPTION
@@ -556,7 +505,7 @@ test "--inside lists one branch of the locations, and filters nothing" with scen
 }
 
 test "--depth counts from the top of the tree, even with --inside" with scenarios {
-  with_floors(() => {
+  with_imported(floors_csv, added: 5, () => {
     expect output("query --location 'Blk 1/L2' --inside 'Blk 1' --depth 2") == """
       3 defects, page 1 of 1
       ID  TRADE     STATUS  CONTRACTOR  LOCATIONS                     DESCRIPTION
@@ -587,14 +536,14 @@ test "--depth counts from the top of the tree, even with --inside" with scenario
 }
 
 test "--inside doesn't hide a selected location in another branch" with scenarios {
-  with_floors(() => {
+  with_imported(floors_csv, added: 5, () => {
     expect output("query --location 'Blk 10/L2' --inside 'Blk 1/L9'")
       .ends_with("location\n  [ ] Blk 1 (4)\n  [ ] Blk 10 (1)\n    [x] L2 (1)\n")
   })
 }
 
 test "a session lists a branch, even of a place that no defect has" with scenarios {
-  with_floors(() => {
+  with_imported(floors_csv, added: 5, () => {
     asked = [
       `{"trade":["Plumbing"],"inside":"Blk 1/L3","page_size":1,"plan":"pass"}`,
       "\n",
@@ -631,7 +580,7 @@ test "a session lists a branch, even of a place that no defect has" with scenari
 }
 
 test "--inside takes one good place, and only in a query" with scenarios {
-  with_floors(() => {
+  with_imported(floors_csv, added: 5, () => {
     before = stored_bytes()
     expect run_command("site query --inside 'Blk 1//Bath'")
       == refusal(1, "the location can't have a blank part between slashes")
@@ -666,9 +615,8 @@ test "a location that's absurdly deep is refused, wherever it's given" with scen
 }
 
 test "a Chinese semicolon is refused in a new location, and nowhere else" with scenarios {
-  headings = "id,description,trade,status,contractor,locations\n"
   reason = "the location can't have a Chinese semicolon (only ; separates an import's locations)"
-  scenarios.run(main, autostart: false, () => {
+  with_machine(() => {
     expect output("init") == ""
     empty = stored_bytes()
     joined = "{headings}D1,Hollow tiles,Tiling,Open,Lim,Blk 1/L2/Hall\n"
@@ -759,23 +707,6 @@ test "a session answers each line as it comes, and sees other runs' edits" with 
   })
 }
 
-fn damage_at(offset: Size) -> CommandResult {
-  refusal(3, "the store is damaged at or after byte {offset}, so restore it from a backup")
-}
-
-// Changes a letter of D1's description in the store's file.
-fn damage_description() {
-  scenarios.write_file("site/defects.db", stored_bytes().replace("Hollow", "Follow"))
-}
-
-// Starts a session, and waits for it to answer a query that has no filters.
-fn open_session() -> scenarios.HostProcess {
-  process = start_command("site session")
-  process.type_text("\{}\n")
-  expect becomes_true(1s, () => process.stdout().ends_with("\n"))
-  process
-}
-
 test "a damaged snapshot stops every new run, while an open session still answers rightly"
     with scenarios {
   with_site(() => {
@@ -810,7 +741,7 @@ test "a damaged log ends an open session, with no more answers" with scenarios {
 test "a whole earlier copy can be put back, even under an open session" with scenarios {
   with_site(() => {
     var copies: List<(List<u8>, Text)> = []
-    scenarios.write_file("site/defects.db", old_store)
+    write_store(old_store)
     for command in [
       "check",
       "remove D1",
@@ -825,7 +756,7 @@ test "a whole earlier copy can be put back, even under an open session" with sce
     process = open_session()
     var expected = process.stdout()
     for _, (saved, answer) in reverse copies {
-      scenarios.write_file("site/defects.db", saved)
+      write_store(saved)
       expect output("query --json") == answer
       expected += answer
       process.type_text("\{}\n")
@@ -846,7 +777,7 @@ test "a store that has lost its last edits is reported by every command" with sc
     var damaged = stored_bytes()
     damaged.truncate(damaged.size - lost)
     if is_zeroed { damaged.grow_by(lost, 0) }
-    scenarios.write_file("site/defects.db", damaged)
+    write_store(damaged)
 
     report = run_command("site check")
     expect report.exit_code == 3 and report.stdout == ""
@@ -872,7 +803,7 @@ const old_seal = old_store.size - frames.header_size
 // Runs a test's commands on as much of that store as a crash has left.
 fn with_old_site(size: Size, scene: fn()) {
   with_site(() => {
-    scenarios.write_file("site/defects.db", old_store[..size])
+    write_store(old_store[..size])
     scene()
   })
 }
@@ -927,7 +858,7 @@ test "an old store is protected from its next edit or compaction, under an open 
 
     whole = stored_bytes()
     for kept in 0..whole.size {
-      scenarios.write_file("site/defects.db", whole[..kept])
+      write_store(whole[..kept])
       expect run_command("site query").exit_code == 3
     }
 
@@ -937,11 +868,7 @@ test "an old store is protected from its next edit or compaction, under an open 
 }
 
 test "whatever fails, an old store's first edit happens completely or not at all" with scenarios {
-  with_old_site(old_store.size, () => {
-    check_all_or_nothing("site remove D1 D3", reads: ["site query"], ignored_files: [
-      "site/defects.db",
-    ])
-  })
+  with_old_site(old_store.size, () => { check_whole_or_absent("site remove D1 D3") })
 }
 
 test "damage to any byte before an old store's seal is reported" with scenarios {
@@ -949,7 +876,7 @@ test "damage to any byte before an old store's seal is reported" with scenarios 
     for at in 0..old_seal {
       var broken = copy old_store
       broken[at] ^= 3
-      scenarios.write_file("site/defects.db", broken)
+      write_store(broken)
       expect run_command("site query").exit_code == 3
     }
   })
@@ -964,7 +891,7 @@ test "an existing store has the choice of no contractor at once, and reading doe
     with scenarios {
   plan = each("lists", "pass")
   with_site(() => {
-    scenarios.write_file("site/defects.db", unlisted_store)
+    write_store(unlisted_store)
     answer = output("query --contractor '' --plan {plan}")
     expect answer.lines()[2..5].map(line => line[..2]) == ["D1", "D3", "D5"]
     expect answer.contains("contractor\n  [x] (no contractor) (3)\n  [ ] Tan (1)\n\n")
@@ -989,7 +916,7 @@ test "a stored location that's now refused is kept by an amendment, and exported
     ("D2", "Plumbing", Text(",Blk 1/L2/Hall；Blk 2/L3/Hall"), "can't have a Chinese semicolon"),
   )
   with_site(() => {
-    scenarios.write_file("site/defects.db", old_locations_store)
+    write_store(old_locations_store)
     _ = output("amend {id} --status X")
     exported = output("export --status X")
     expect exported.lines()[1..] == ["{id},,{trade},X,{rest}"]
@@ -1036,11 +963,7 @@ test "an open session ends if its file or its folder is taken away" with scenari
   )
   with_site(() => {
     process = open_session()
-    meddle(() => if is_whole_folder {
-      io.remove_tree("site")
-    } else {
-      io.remove("site/defects.db")
-    })
+    meddle(() => if is_whole_folder { io.remove_tree("site") } else { io.remove(store_path) })
 
     process.type_text("\{}\n")
     expect process.wait_for_exit(1s) == 2 and process.stderr() == "facets: {message}\n"
@@ -1050,13 +973,13 @@ test "an open session ends if its file or its folder is taken away" with scenari
 test "the help says that a query's filters show defects, and that the others' match them"
     with scenarios {
   (command, verb) = each(("query", "show"), ("export", "match"), ("update", "match"))
-  scenarios.run(main, autostart: false, () => {
+  with_machine(() => {
     expect output("{command} --help").contains(" {verb} this trade (can be repeated)\n")
   })
 }
 
 test "the help is printed whole, with no store" with scenarios {
-  scenarios.run(main, autostart: false, () => {
+  with_machine(() => {
     expect output("--help").starts_with("usage: facets [options] FOLDER COMMAND\nKeeps building")
     expect output("add --help").ends_with("  --description TEXT\n  -h, --help\n")
   })
@@ -1069,19 +992,6 @@ test "a reader that goes away ends the tool quietly with 141" with scenarios {
     process.close_output()
     expect process.wait_for_exit(1m) == 141 and process.stderr() == ""
   })
-}
-
-table Action  | arguments: Str {
-  query       | "site query"
-  add         | "site add D4 --trade Paint --status Open --location A/L2/Bath"
-  add_same_id | "site add D4 --trade Doors --status Open --location C"
-  close       | "site amend D1 --status Closed"
-  move        | "site amend D1 --location B/L1"
-  close_all   | "site update --status Open --set-status Closed --expect 2"
-  assign      | "site update --contractor '' --set-contractor Ong --expect 1"
-  remove      | "site remove D1 D3"
-  compact     | "site compact"
-  load        | "site import walk.csv"
 }
 
 test "two commands at once act as if one ran after the other" (first: Action, second: Action)
@@ -1097,9 +1007,7 @@ test "no edit comes between an update's counting and its change" with scenarios 
 }
 
 test "whatever fails, a command happens completely or not at all" (action: Action) with scenarios {
-  with_site(() => check_all_or_nothing(action.arguments, reads: ["site query"], ignored_files: [
-    "site/defects.db",
-  ]))
+  with_site(() => check_whole_or_absent(action.arguments))
 }
 
 // The ways in which an edit comes to replace the whole file.
@@ -1112,7 +1020,7 @@ table Rewrite   | arguments: Str {
 
 // It moves D1, and adds defects for the rest of its rows.
 fn write_many_csv(rows: Size) {
-  var text = "id,description,trade,status,contractor,locations\nD1,,T,S,,C\n"
+  var text = "{headings}D1,,T,S,,C\n"
   for row in 1..rows { text.add("{row},,T,S,,C\n") }
   scenarios.write_file("many.csv", text)
 }
@@ -1132,7 +1040,7 @@ fn Rewrite.prepare(self) {
     :after_a_crash => {
       unmarked = stored_bytes()[..header.size]
       _ = output("amend D2 --status Closed")
-      scenarios.write_file("site/defects.db", unmarked + stored_bytes()[header.size..])
+      write_store(unmarked + stored_bytes()[header.size..])
     }
   }
 }
@@ -1160,9 +1068,7 @@ test "whatever fails, an edit that makes a snapshot happens completely or not at
   rewrite = each(Rewrite.all)
   with_site(() => {
     rewrite.prepare()
-    check_all_or_nothing(rewrite.arguments, reads: ["site query"], ignored_files: [
-      "site/defects.db",
-    ])
+    check_whole_or_absent(rewrite.arguments)
   })
 }
 
@@ -1175,18 +1081,7 @@ test "a new snapshot loses no edit that's made at the same time" with scenarios 
 }
 
 test "whatever fails, a store is made completely or not at all" with scenarios {
-  scenarios.run(
-    main,
-    autostart: false,
-    () => check_all_or_nothing("site init", reads: ["site query"], ignored_files: [
-      "site/defects.db",
-    ]),
-  )
-}
-
-// Changes the disk as another program would, which takes no turn.
-fn meddle(work: fn() fails io.Error) {
-  main_host().run_function(() => work() catch e { panic("{e}") })
+  with_machine(() => check_whole_or_absent("site init"))
 }
 
 // The files of the stores a and b.
@@ -1237,7 +1132,7 @@ fn two_stores(length: Length) -> Pair {
   earlier = stored_bytes()
   _ = output("amend D3 --description Loose")
   a = stored_bytes()
-  scenarios.write_file("site/defects.db", earlier)
+  write_store(earlier)
   match length {
     :shorter => {}
     :same => _ = output("amend D3 --description Stain")
@@ -1314,8 +1209,8 @@ test "a store's file can be a link within its folder, and stays one" with scenar
   with_site(() => {
     meddle(() => {
       io.make_folders("site/data")
-      io.rename("site/defects.db", "site/data/defects.db")
-      file_details.make_symlink("data/defects.db", "site/defects.db")
+      io.rename(store_path, "site/data/defects.db")
+      file_details.make_symlink("data/defects.db", store_path)
     })
 
     for command in ["remove D1", "compact", "remove D2"] { _ = output(command) }

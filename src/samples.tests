@@ -2,6 +2,9 @@
 import ./defect { Defect, Draft }
 import ./register { Edit }
 
+// The first line of a sheet.
+pub const headings = "id,description,trade,status,contractor,locations\n"
+
 pub type Id = d1 | d2 | d3 | d4 | d5
 pub type Trade = paint | tiling | wiring
 pub type Status = open | closed

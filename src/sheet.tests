@@ -1,6 +1,4 @@
-import ./samples { Place }
-
-const heading = "id,description,trade,status,contractor,locations\n"
+import ./samples { Place, headings }
 
 fn complaint(text: [u8]) -> Text {
   _ = read(text) catch e { return e.message }
@@ -17,13 +15,13 @@ test "a spreadsheet's export is read, whatever its columns' order and case" {
 
 test "a blank row is ignored, even if it's short or comes before the headings" {
   blank = each("  \n", ",,\n", ",,,,,\n")
-  expect complaint(heading + "D1,,T,S,,A\n" + blank) == "accepted"
-  expect complaint(blank + heading + "D1,,T,S,,A\n") == "accepted"
+  expect complaint(headings + "D1,,T,S,,A\n" + blank) == "accepted"
+  expect complaint(blank + headings + "D1,,T,S,,A\n") == "accepted"
 }
 
 test "extra columns are ignored, even if they share a heading" {
   extra = each("Photo,Photo", "Photo,photo", " , ")
-  expect complaint("{extra},{heading}a.jpg,b.jpg,D1,,T,S,,A") == "accepted"
+  expect complaint("{extra},{headings}a.jpg,b.jpg,D1,,T,S,,A") == "accepted"
 }
 
 table Extra   | heading: Str {
@@ -38,7 +36,7 @@ test "blank rows and extra columns never change what's read" (
   extras: List<(u8, Extra)>,
   blanks: List<(u8, List<Bool>)>,
 ) {
-  plain = heading + "D1,Leaks,T,S,C,A/L1;B\nD2,,U,V,,C"
+  plain = headings + "D1,Leaks,T,S,C,A/L1;B\nD2,,U,V,,C"
   var rows = csv.rows(plain, ',')
   for (position, extra) in extras {
     at = Int(position) % (rows[0].size + 1)
@@ -81,7 +79,7 @@ test "a later row is refused as headings exactly when it has all six, however th
   extras: List<Extra>,
   has_byte_order_mark: Bool,
 ) {
-  names = heading.trim().split(',').list()
+  names = headings.trim().split(',').list()
   for lacking in 0..=names.size {
     var cells = extras.map(extra => Text(extra.heading))
     for at, spelling in spellings {
@@ -92,7 +90,7 @@ test "a later row is refused as headings exactly when it has all six, however th
     start = if has_byte_order_mark { "\u{feff}" } else { "" }
     for ending in ["\n", "\r\n"] {
       rows: List<Text> = [
-        heading.trim(),
+        headings.trim(),
         "D1,\"a\nb\rc\",T,S,,A",
         start + cells.join(","),
         "D2,,T,S,,A",
@@ -104,7 +102,7 @@ test "a later row is refused as headings exactly when it has all six, however th
 }
 
 test "a carriage return alone doesn't end a row, or make the first one a repeat" {
-  expect complaint("{heading.trim()}\rD1,,T,S,,A\r")
+  expect complaint("{headings.trim()}\rD1,,T,S,,A\r")
     == "{csv.ParseError { line: 1, kind: :bare_cr }}"
 }
 
@@ -117,7 +115,7 @@ test "a row counts under each place that it lists, or is refused for a Chinese s
     cell.add("{padding.text}{if is_chinese { "；" } else { ";" }}{place.path}")
   }
 
-  defects = read("{heading}D；1,a；b,T；,；S,C；C,{cell}") catch e {
+  defects = read("{headings}D；1,a；b,T；,；S,C；C,{cell}") catch e {
     expect cell.contains("；") and e.message.starts_with("line 2: the location")
     return
   }
@@ -128,14 +126,14 @@ test "a row counts under each place that it lists, or is refused for a Chinese s
 }
 
 test "a mistake is reported with its line" {
-  expect complaint(heading + "D1,,T,S,,A\nD2,,T,,,A") == "line 3: the status can't be blank"
-  expect complaint(heading + "D1,,T,S,,;") == "line 2: the location can't be blank"
-  expect complaint(heading + "D1,,T,S,,A\n D1,,T,S,,B") == "line 3: D1 is also on line 2"
-  expect complaint(heading + "D1,,T")
+  expect complaint(headings + "D1,,T,S,,A\nD2,,T,,,A") == "line 3: the status can't be blank"
+  expect complaint(headings + "D1,,T,S,,;") == "line 2: the location can't be blank"
+  expect complaint(headings + "D1,,T,S,,A\n D1,,T,S,,B") == "line 3: D1 is also on line 2"
+  expect complaint(headings + "D1,,T")
     == "a row has a different number of cells than the header, on line 2"
-  expect complaint(heading + "D1,Leaks, badly,T,S,,A")
+  expect complaint(headings + "D1,Leaks, badly,T,S,,A")
     == "a row has a different number of cells than the header, on line 2"
-  expect complaint("Trade," + heading) == "two columns are named trade"
+  expect complaint("Trade," + headings) == "two columns are named trade"
   expect complaint("id,description,trade,status,locations\n")
     == "there's no column named contractor"
   expect complaint("") == "there's no column named id"
@@ -143,7 +141,7 @@ test "a mistake is reported with its line" {
 }
 
 test "a damaged file is read or refused, without a panic" (position: u16, new_byte: u8?) {
-  var input = copy (heading + "D1,\"a,b\",T,S,C,A/L1;楼/L2\n").bytes
+  var input = copy (headings + "D1,\"a,b\",T,S,C,A/L1;楼/L2\n").bytes
   at = Int(position) % input.size
   if new_byte is some(byte) { input[at] = byte } else { input.truncate(at) }
   _ = complaint(input)
@@ -163,7 +161,7 @@ test "a cell is quoted only for a comma, a double quote or a line break" {
     ("\u{feff}a", "\u{feff}a"),
     ("", ""),
   )
-  expect write([described("007", description)]) == "{heading}007,{cell},T,S,,B;A/L1\n"
+  expect write([described("007", description)]) == "{headings}007,{cell},T,S,,B;A/L1\n"
 }
 
 // What CSV, a spreadsheet or an import might treat specially.
