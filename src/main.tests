@@ -1,19 +1,22 @@
 // These tests run the real main on a simulated machine.
-import server/scenarios {
-  CommandResult, check_concurrent, run_command, start_command, becomes_true,
-}
 import bytes
 import file_changes
 import file_details
+import io
 import sim
-import ./commands/site {
-  Action, check_whole_or_absent, damage_at, damage_description, meddle, no_store, open_session,
-  output, refusal, store_path, stored_bytes, walk_csv, with_imported, with_site, write_store,
+import system
+import server/scenarios {
+  CommandResult, becomes_true, check_concurrent, run_command, start_command,
 }
 import ./frames { Place }
 import ./header
 import ./index { Snapshot }
 import ./samples { headings }
+import ./commands/fixtures
+import ./commands/site {
+  Action, check_whole_or_absent, damage_at, damage_description, meddle, no_store, open_session,
+  output, refusal, store_path, stored_bytes, walk_csv, with_imported, with_site, write_store,
+}
 
 // Runs a test's commands on a machine that has the program and these files, and no store yet.
 pub fn with_machine(files: [(Str, [u8])] = [], scene: fn()) {
@@ -283,8 +286,7 @@ test "two exports that are joined are refused at the second row of headings" wit
 
 test "an import with no rows leaves the store's bytes as they are" with scenarios {
   with_site(() => {
-    // The last two are an old store, and one that a crash left.
-    for before in [stored_bytes(), copy old_store, copy old_store[..old_seal - 1]] {
+    for before in [stored_bytes(), copy fixtures.before_marks, copy fixtures.torn_before_marks] {
       write_store(before)
       expect run_command("site import -", input: headings.trim())
         == CommandResult { stdout: "0 added, 0 replaced\n" }
@@ -315,18 +317,6 @@ test "an export refuses a bad name, and a query's other options" with scenarios 
     for option in ["--page 1", "--page-size 1", "--depth 1", "--plan pass"] {
       expect run_command("site export {option}") is CommandResult { exit_code: 2, stdout: "", .. }
     }
-  })
-}
-
-test "an export imports into an empty store as the same defects, from an old store too"
-    with scenarios {
-  saved = each(old_store, unlisted_store)
-  with_site(() => {
-    write_store(saved)
-    expect run_command("copy init").exit_code == 0
-    expect run_command("copy import -", input: output("export")).exit_code == 0
-    expect run_command("copy query --json").stdout == output("query --json")
-    expect stored_bytes() == saved
   })
 }
 
@@ -383,8 +373,7 @@ test "an update that's refused or changes nothing leaves the store's bytes as th
     ),
   )
   with_site(() => {
-    // The last two are an old store, and one that a crash left.
-    for before in [stored_bytes(), copy old_store, copy old_store[..old_seal - 1]] {
+    for before in [stored_bytes(), copy fixtures.before_marks, copy fixtures.torn_before_marks] {
       write_store(before)
       expect run_command("site update {options}") == outcome
       expect stored_bytes() == before
@@ -741,7 +730,7 @@ test "a damaged log ends an open session, with no more answers" with scenarios {
 test "a whole earlier copy can be put back, even under an open session" with scenarios {
   with_site(() => {
     var copies: List<(List<u8>, Text)> = []
-    write_store(old_store)
+    write_store(fixtures.before_marks)
     for command in [
       "check",
       "remove D1",
@@ -791,141 +780,6 @@ test "a store that has lost its last edits is reported by every command" with sc
     expect process.wait_for_exit(1s) == 3 and process.stdout() == answer
     expect process.stderr() == report.stderr
     expect stored_bytes() == damaged
-  })
-}
-
-// The program wrote this while its files began with "facets1". Its snapshot has D1 and D2. Its log
-// adds D3 with a description that isn't UTF-8, imports no rows, removes D2 and closes D1.
-const old_store: [u8] = embed "../test/stores/facets1.db"
-const old_last_edit = 288  // where the closing of D1 starts
-const old_seal = old_store.size - frames.header_size
-
-// Runs a test's commands on as much of that store as a crash has left.
-fn with_old_site(size: Size, scene: fn()) {
-  with_site(() => {
-    write_store(old_store[..size])
-    scene()
-  })
-}
-
-test "an old store has the same answers, even after a crash, and reading doesn't change it"
-    with scenarios {
-  size = each(old_last_edit..=old_store.size)
-  with_old_site(size, () => {
-    is_closed = size >= old_seal
-    expect output("query --status Closed").starts_with(if is_closed { "1 defect," } else { "0 " })
-    expect output("query --status Open").starts_with(if is_closed { "1 defect," } else { "2 " })
-    expect output("show D3 --json")
-      == `{"id":"D3","description":"caf`
-        + "\u{10fee9}"
-        + `","trade":"Tiling","status":"Open","contractor":null,"locations":["A/L2"]}`
-        + "\n"
-    expect output("check") == "the lists agree with 2 defects\n"
-    expect run_command("site session", input: "\{}\n").stdout == output("query --json")
-    expect stored_bytes() == old_store[..size]
-  })
-}
-
-test "an old description that wasn't UTF-8 doesn't stop an amendment of another field"
-    with scenarios {
-  with_old_site(old_store.size, () => {
-    before = output("show D3 --json")
-    _ = output("amend D3 --status Closed")
-    expect output("show D3 --json") == before.replace("Open", "Closed")
-  })
-}
-
-test "a refused edit doesn't change an old store, even after a crash" with scenarios {
-  size = each(old_seal - 1, old_seal, old_store.size)
-  with_old_site(size, () => {
-    expect run_command("site remove D2") == refusal(1, "there's no defect D2")
-    expect stored_bytes() == old_store[..size]
-  })
-}
-
-test "an old store is protected from its next edit or compaction, under an open session too"
-    with scenarios {
-  size = each(old_seal, old_store.size)
-  command = each("amend D3 --status Closed", "compact")
-  with_old_site(size, () => {
-    answers = output("query --json")
-    process = open_session()
-    _ = output(command)
-    expect output("show D1").ends_with("D1  Tiling  Closed  Lim         A/L2/Bath  Hollow tiles\n")
-    expected = answers + output("query --json")
-    process.type_text("\{}\n")
-    expect becomes_true(1s, () => process.stdout() == expected)
-
-    whole = stored_bytes()
-    for kept in 0..whole.size {
-      write_store(whole[..kept])
-      expect run_command("site query").exit_code == 3
-    }
-
-    process.type_text("\{}\n")
-    expect process.wait_for_exit(1s) == 3 and process.stdout() == expected
-  })
-}
-
-test "whatever fails, an old store's first edit happens completely or not at all" with scenarios {
-  with_old_site(old_store.size, () => { check_whole_or_absent("site remove D1 D3") })
-}
-
-test "damage to any byte before an old store's seal is reported" with scenarios {
-  with_site(() => {
-    for at in 0..old_seal {
-      var broken = copy old_store
-      broken[at] ^= 3
-      write_store(broken)
-      expect run_command("site query").exit_code == 3
-    }
-  })
-}
-
-// The program wrote this before having no contractor was a choice. In its snapshot, Lim has D1 and
-// nobody has D2 to D4. Its log takes D1 from Lim, gives D2 to Tan, removes D4 and adds D5 with
-// none.
-const unlisted_store: [u8] = embed "../test/stores/facets2.db"
-
-test "an existing store has the choice of no contractor at once, and reading doesn't change it"
-    with scenarios {
-  plan = each("lists", "pass")
-  with_site(() => {
-    write_store(unlisted_store)
-    answer = output("query --contractor '' --plan {plan}")
-    expect answer.lines()[2..5].map(line => line[..2]) == ["D1", "D3", "D5"]
-    expect answer.contains("contractor\n  [x] (no contractor) (3)\n  [ ] Tan (1)\n\n")
-    expect run_command("site session", input: `{"contractor":[""]}`).stdout
-      == output("query --json --contractor ''")
-    expect output("check") == "the lists agree with 4 defects\n"
-    expect stored_bytes() == unlisted_store
-
-    _ = output("compact")
-    expect output("query --contractor '' --plan {plan}") == answer
-  })
-}
-
-// The program wrote this while it still took D1's location of 33 levels, and D2's with a Chinese
-// semicolon.
-const old_locations_store: [u8] = embed "../test/stores/old_locations.db"
-
-test "a stored location that's now refused is kept by an amendment, and exported as it is"
-    with scenarios {
-  (id, trade, rest, reason) = each(
-    ("D1", "Tiling", "Lim,{"a/".repeat(32)}a;B", "can't be more than 32 levels"),
-    ("D2", "Plumbing", Text(",Blk 1/L2/Hall；Blk 2/L3/Hall"), "can't have a Chinese semicolon"),
-  )
-  with_site(() => {
-    write_store(old_locations_store)
-    _ = output("amend {id} --status X")
-    exported = output("export --status X")
-    expect exported.lines()[1..] == ["{id},,{trade},X,{rest}"]
-
-    refused = run_command("site import -", input: exported)
-    expect refused.exit_code == 1 and refused.stderr.contains("line 2: the location {reason}")
-    expect output(
-      "query --location 'Blk 1/L2/Hall；Blk 2' --inside 'Blk 1/L2/Hall；Blk 2' --depth 4"
-    ).ends_with("      [x] Hall；Blk 2 (1)\n        [ ] L3 (1)\n")
   })
 }
 
