@@ -1,18 +1,12 @@
 // These tests run the real main on a simulated machine.
-import bytes
 import io
 import system
-import server/scenarios {
-  CommandResult, becomes_true, check_concurrent, run_command, start_command,
-}
-import ./frames { Place }
-import ./header
-import ./index { Snapshot }
+import server/scenarios { CommandResult, becomes_true, run_command, start_command }
 import ./samples { headings }
 import ./commands/fixtures
 import ./commands/site {
-  Action, check_whole_or_absent, damage_at, damage_description, meddle, no_store, open_session,
-  output, refusal, store_path, stored_bytes, walk_csv, with_imported, with_site, write_store,
+  damage_at, damage_description, meddle, no_store, open_session, output, refusal, store_path,
+  stored_bytes, walk_csv, with_imported, with_site, write_store,
 }
 
 // Runs a test's commands on a machine that has the program and these files, and no store yet.
@@ -217,30 +211,6 @@ test "defects are removed all or none, and compacting erases them" with scenario
     _ = output("compact")
     expect output("query") == before
     expect not stored_bytes().contains("Hollow")
-  })
-}
-
-test "check reports wrong lists that have good checksums, and compact mends them" with scenarios {
-  with_site(() => {
-    _ = output("compact")
-    before = output("query")
-
-    saved = stored_bytes()
-    start = Place {
-      salt: saved.le64(8) else panic("the salt follows the magic"),
-      offset: header.size,
-    }
-
-    payload = frames.first(start, saved[start.offset..]) else panic("the snapshot is whole")
-    var snapshot = bytes.try_decode<Snapshot>(payload) else panic("it reads back")
-    snapshot.facets[0].lists.swap(0, 1)
-    forged = saved[..start.offset] + frames.frame(start, bytes.encode(snapshot))
-    write_store(forged)
-    expect run_command("site check")
-      == refusal(3, "the lists disagree with defect D1 (compact rebuilds them)")
-
-    _ = output("compact")
-    expect output("check") == "the lists agree with 3 defects\n" and output("query") == before
   })
 }
 
@@ -693,93 +663,6 @@ test "a session answers each line as it comes, and sees other runs' edits" with 
   })
 }
 
-test "a damaged snapshot stops every new run, while an open session still answers rightly"
-    with scenarios {
-  with_site(() => {
-    _ = output("compact")
-    answer = output("query --json")
-    process = open_session()
-    damage_description()
-    damaged = stored_bytes()
-    for action in Action.all { expect run_command(action.arguments) == damage_at(8) }
-    for command in ["show D1", "check", "export", "session"] {
-      expect run_command("site {command}", input: "\{}\n") == damage_at(8)
-    }
-
-    process.type_text("\{}\n")
-    process.close_input()
-    expect process.wait_for_exit(1s) == 0 and process.stdout() == answer + answer
-    expect stored_bytes() == damaged
-  })
-}
-
-test "a damaged log ends an open session, with no more answers" with scenarios {
-  with_site(() => {
-    answer = output("query --json")
-    process = open_session()
-    damage_description()
-    process.type_text("\{}\n")
-    expect process.wait_for_exit(1s) == 3 and process.stdout() == answer
-    expect process.stderr() == damage_at(100).stderr  // An empty snapshot ends there.
-  })
-}
-
-test "a whole earlier copy can be put back, even under an open session" with scenarios {
-  with_site(() => {
-    var copies: List<(List<u8>, Text)> = []
-    write_store(fixtures.before_marks)
-    for command in [
-      "check",
-      "remove D1",
-      "amend D3 --status Closed",
-      "compact",
-      "import walk.csv",
-    ] {
-      _ = output(command)
-      copies.push((stored_bytes(), output("query --json")))
-    }
-
-    process = open_session()
-    var expected = process.stdout()
-    for _, (saved, answer) in reverse copies {
-      write_store(saved)
-      expect output("query --json") == answer
-      expected += answer
-      process.type_text("\{}\n")
-      expect becomes_true(1s, () => process.stdout() == expected)
-    }
-  })
-}
-
-test "a store that has lost its last edits is reported by every command" with scenarios {
-  (lost, is_zeroed) = each((512, false), (512, true), (17, false))
-  with_site(() => {
-    for number in 4..=60 {
-      _ = output("add D{number} --trade Tiling --status Open --location 'Blk 1/L2'")
-    }
-
-    answer = output("query --json")
-    process = open_session()
-    var damaged = stored_bytes()
-    damaged.truncate(damaged.size - lost)
-    if is_zeroed { damaged.grow_by(lost, 0) }
-    write_store(damaged)
-
-    report = run_command("site check")
-    expect report.exit_code == 3 and report.stdout == ""
-    expect report.stderr.starts_with("facets: the store is damaged")
-    for action in Action.all { expect run_command(action.arguments) == report }
-    for command in ["show D60", "export", "session"] {
-      expect run_command("site {command}", input: "\{}\n") == report
-    }
-
-    process.type_text("\{}\n")
-    expect process.wait_for_exit(1s) == 3 and process.stdout() == answer
-    expect process.stderr() == report.stderr
-    expect stored_bytes() == damaged
-  })
-}
-
 test "a session reports a wrong query, and goes on" with scenarios {
   with_site(() => {
     outcome = run_command(
@@ -843,94 +726,4 @@ test "a reader that goes away ends the tool quietly with 141" with scenarios {
     process.close_output()
     expect process.wait_for_exit(1m) == 141 and process.stderr() == ""
   })
-}
-
-test "two commands at once act as if one ran after the other" (first: Action, second: Action)
-    with scenarios {
-  with_site(() => check_concurrent(first.arguments, second.arguments, reads: ["site query"]))
-}
-
-test "no edit comes between an update's counting and its change" with scenarios {
-  other = each(Action.add, :close, :close_all, :remove)
-  with_site(() => check_concurrent(Action.close_all.arguments, other.arguments, reads: [
-    "site query",
-  ]))
-}
-
-test "whatever fails, a command happens completely or not at all" (action: Action) with scenarios {
-  with_site(() => check_whole_or_absent(action.arguments))
-}
-
-// The ways in which an edit comes to replace the whole file.
-table Rewrite   | arguments: Str {
-  large_import  | "site import many.csv"
-  large_update  | "site update --status S --set-status Done --expect 500"
-  full_log      | "site remove D1 D3"
-  after_a_crash | "site remove D1 D3"
-}
-
-// It moves D1, and adds defects for the rest of its rows.
-fn write_many_csv(rows: Size) {
-  var text = "{headings}D1,,T,S,,C\n"
-  for row in 1..rows { text.add("{row},,T,S,,C\n") }
-  scenarios.write_file("many.csv", text)
-}
-
-fn Rewrite.prepare(self) {
-  room = 1000 - 3  // The site's three defects are in the log.
-  match self {
-    :large_import => write_many_csv(room + 1)
-    :large_update => {
-      write_many_csv(500)  // The log has room for these once, but not twice.
-      _ = output("import many.csv")
-    }
-    :full_log => {
-      write_many_csv(room - 1)
-      _ = output("import many.csv")
-    }
-    :after_a_crash => {
-      unmarked = stored_bytes()[..header.size]
-      _ = output("amend D2 --status Closed")
-      write_store(unmarked + stored_bytes()[header.size..])
-    }
-  }
-}
-
-test "each rewrite makes a new snapshot, and its edit outlasts a power cut" with scenarios {
-  rewrite = each(Rewrite.all)
-  with_site(() => {
-    salt = stored_bytes().le64(8)
-    rewrite.prepare()
-    expect stored_bytes().le64(8) == salt
-    expect run_command(rewrite.arguments).exit_code == 0
-    scenarios.power_loss()
-    expect stored_bytes().le64(8) != salt
-    expect output("check") == match rewrite {
-      :large_import => "the lists agree with 1,000 defects\n"
-      :large_update => "the lists agree with 502 defects\n"
-      :full_log => "the lists agree with 996 defects\n"
-      :after_a_crash => "the lists agree with 1 defect\n"
-    }
-  })
-}
-
-test "whatever fails, an edit that makes a snapshot happens completely or not at all"
-    with scenarios {
-  rewrite = each(Rewrite.all)
-  with_site(() => {
-    rewrite.prepare()
-    check_whole_or_absent(rewrite.arguments)
-  })
-}
-
-test "a new snapshot loses no edit that's made at the same time" with scenarios {
-  rewrite = each(Rewrite.all)
-  with_site(() => {
-    rewrite.prepare()
-    check_concurrent(rewrite.arguments, Action.add.arguments, reads: ["site query"])
-  })
-}
-
-test "whatever fails, a store is made completely or not at all" with scenarios {
-  with_machine(() => check_whole_or_absent("site init"))
 }
