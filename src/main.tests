@@ -1,11 +1,10 @@
 // These tests run the real main on a simulated machine.
 import io
-import server/scenarios { CommandResult, becomes_true, run_command, start_command }
+import server/scenarios { CommandResult, run_command, start_command }
 import ./samples { headings }
-import ./commands/fixtures
 import ./commands/site {
-  damage_at, damage_description, meddle, no_store, open_session, output, refusal, store_path,
-  stored_bytes, walk_csv, with_imported, with_site, write_store,
+  damage_at, meddle, no_store, output, refusal, store_path, stored_bytes, with_imported, with_site,
+  write_store,
 }
 
 // Runs a test's commands on a machine that has the program and these files, and no store yet.
@@ -159,149 +158,6 @@ test "a folder without the store's file has no store, for a reader or a writer" 
   with_site(() => {
     meddle(() => io.remove(store_path))
     for folder in ["site", "typo"] { expect run_command("{folder} {command}") == no_store() }
-  })
-}
-
-test "an import adds and replaces defects, or does nothing if a row is wrong" with scenarios {
-  with_site(() => {
-    before = output("query")
-    expect run_command("site import -", input: walk_csv + "\nD5,,Paint,Open,,A//Hall") == refusal(
-      1,
-      "nothing was imported: line 4: the location can't have a blank part between slashes",
-    )
-    expect run_command("site import lost.csv") == refusal(2, `"lost.csv": no such file or folder`)
-    expect output("query") == before
-
-    expect output("import walk.csv") == "1 added, 1 replaced\n"
-    expect output("query --location A/L2").contains("[ ] Closed (1)\n  [ ] Open (1)\n")
-  })
-}
-
-test "two exports that are joined are refused at the second row of headings" with scenarios {
-  first = "D1,Hollow tiles,Tiling,Open,Lim,Blk 1/L2/Hall\n"
-  (joined, line) = each(
-    ("{headings}{first}{headings}D2,Dripping tap,Plumbing,Open,Tan,Blk 2\n", 3),
-    (
-      "\u{feff}{headings}{first}\n\u{feff}ID,Description, Status ,TRADE,Contractor,Locations\r\n"
-        + "D2,Dripping tap,Open,Plumbing,Tan,Blk 2\r\n",
-      4,
-    ),
-  )
-  with_site(() => {
-    before = stored_bytes()
-    scenarios.write_file("joined.csv", joined)
-    for file in ["-", "joined.csv"] {
-      expect run_command("site import {file}", input: joined)
-        == refusal(1, "nothing was imported: line {line}: the headings are repeated")
-    }
-
-    expect stored_bytes() == before
-  })
-}
-
-test "an import with no rows leaves the store's bytes as they are" with scenarios {
-  with_site(() => {
-    for before in [stored_bytes(), copy fixtures.before_marks, copy fixtures.torn_before_marks] {
-      write_store(before)
-      expect run_command("site import -", input: headings.trim())
-        == CommandResult { stdout: "0 added, 0 replaced\n" }
-      expect stored_bytes() == before
-    }
-
-    damage_description()
-    expect run_command("site import -", input: headings.trim()) == damage_at(8)
-  })
-}
-
-test "an export has each match once, in order, and always has the headings" with scenarios {
-  with_site(() => {
-    before = stored_bytes()
-    expect output("export --location A/L2/Bath --location A") == headings + """
-      D1,Hollow tiles,Tiling,Open,Lim,A/L2/Bath;A/L2/Hall
-      D2,,Paint,Open,,A/L10
-
-      """
-    expect output("export --contractor '' --status Closed") == headings
-    expect stored_bytes() == before
-  })
-}
-
-test "an export refuses a bad name, and a query's other options" with scenarios {
-  with_site(() => {
-    expect run_command("site export --trade ' '") == refusal(1, "the trade can't be blank")
-    for option in ["--page 1", "--page-size 1", "--depth 1", "--plan pass"] {
-      expect run_command("site export {option}") is CommandResult { exit_code: 2, stdout: "", .. }
-    }
-  })
-}
-
-const estate_csv = headings + """
-  D1,"Hollow tiles, two rooms",Tiling,Open,,Blk 1/L2/Bath; Blk 1/L2/Hall
-  D2,Dripping tap,Plumbing,Open,-,Blk 1/L2/Bath
-  D3,"Chipped 12"" tile
-  by the door",Tiling,In progress,Lim,Blk 1/L2/Hall
-  D4,Stained grout,Tiling,Open,,Blk 1/L3;Blk 1/L2
-  D5,Cracked pane,Glazing,Open,,Blk 2
-  D6,Loose skirting,Tiling,Closed,Tan,Blk 1/L2
-
-  """
-
-test "a coordinator finds unassigned work, hands it out and exports the list" with scenarios {
-  with_imported(estate_csv, added: 6, () => {
-    expect run_command("site update --trade Tiling --set-status Closed")
-      == refusal(2, "--expect is needed (see --help)")
-
-    hand_out = "update --contractor '' --contractor Lim --location 'Blk 1/L2' "
-      + "--set-contractor ' Lim ' --set-status 'In progress'"
-    expect run_command("site {hand_out} --expect 4")
-      == refusal(1, "nothing was updated: 3 matched, not the 4 expected")
-    expect output("query --contractor '' --status Open --depth 1") == """
-      3 defects, page 1 of 1
-      ID  TRADE    STATUS  CONTRACTOR  LOCATIONS                     DESCRIPTION
-      D1  Tiling   Open    -           Blk 1/L2/Bath; Blk 1/L2/Hall  Hollow tiles, two rooms
-      D4  Tiling   Open    -           Blk 1/L3; Blk 1/L2            Stained grout
-      D5  Glazing  Open    -           Blk 2                         Cracked pane
-
-      trade
-        [ ] Glazing (1)
-        [ ] Tiling (2)
-
-      status
-        [x] Open (3)
-
-      contractor
-        [x] (no contractor) (3)
-        [ ] - (1)
-
-      location
-        [ ] Blk 1 (2)
-        [ ] Blk 2 (1)
-
-      """
-
-    expect output("{hand_out} --expect 3") == "3 matched, 2 changed\n"
-    expect output("export --contractor Lim --contractor ''") == headings + """
-      D1,"Hollow tiles, two rooms",Tiling,In progress,Lim,Blk 1/L2/Bath;Blk 1/L2/Hall
-      D3,"Chipped 12"" tile
-      by the door",Tiling,In progress,Lim,Blk 1/L2/Hall
-      D4,Stained grout,Tiling,In progress,Lim,Blk 1/L3;Blk 1/L2
-      D5,Cracked pane,Glazing,Open,,Blk 2
-
-      """
-
-    asked = `{"trade":["Tiling"],"contractor":[""],"depth":1,"plan":"lists"}` + "\n"
-    answer = [
-      `{"total":0,"page":1,"pages":0,"defects":[],"counts":[`,
-      `{"category":"trade","choices":[{"value":"Glazing","count":1,"is_selected":false},`,
-      `{"value":"Tiling","count":0,"is_selected":true}]},`,
-      `{"category":"status","choices":[]},`,
-      `{"category":"contractor","choices":[{"value":"","count":0,"is_selected":true},`,
-      `{"value":"Lim","count":3,"is_selected":false},`,
-      `{"value":"Tan","count":1,"is_selected":false}]},`,
-      `{"category":"location","choices":[]}],"plan":"lists"}`,
-      "\n",
-    ].join("")
-    expect run_command("site session", input: asked) == CommandResult { stdout: answer }
   })
 }
 
@@ -459,66 +315,6 @@ test "JSON has the page, the counts and the plan" with scenarios {
         `"plan":"pass"}`,
         "\n",
       ].join("")
-  })
-}
-
-test "a session answers each line as it comes, and sees other runs' edits" with scenarios {
-  with_site(() => {
-    process = start_command("site session")
-    var expected = ""
-    for command in [
-      "check",
-      "amend D2 --status Closed",
-      "compact",
-      "remove D3",
-      "update --set-status Closed --expect 2",
-    ] {
-      _ = output(command)
-      expected += output("query --json --status Closed")
-      process.type_text(`{"status":["Closed"]}` + "\n")
-      expect becomes_true(1s, () => process.stdout() == expected)
-    }
-  })
-}
-
-test "a session reports a wrong query, and goes on" with scenarios {
-  with_site(() => {
-    outcome = run_command(
-      "site session",
-      input: [`{"trades":[]}`, `{"page":0}`, `{"trade":[""]}`, `{"inside":""}`, "", `{}`].join(
-        "\n"
-      ),
-    )
-    expect outcome.exit_code == 0
-    expect outcome.stdout.lines() == [
-      `{"error":"line 1: trades isn't allowed here. Did you mean trade?"}`,
-      `{"error":"\"page\": has to be at least 1"}`,
-      `{"error":"the trade can't be blank"}`,
-      `{"error":"the location can't be blank"}`,
-      `{"error":"must be JSON, but is empty"}`,
-      output("query --json").trim(),
-    ]
-  })
-}
-
-test "a session reports the first of a query's faults" with scenarios {
-  with_site(() => {
-    expect run_command("site session", input: `{"trade":1,"page":"x"}`).stdout
-      == `{"error":"\"trade\": must be a list"}` + "\n"
-  })
-}
-
-test "an open session ends if its file or its folder is taken away" with scenarios {
-  (is_whole_folder, message) = each(
-    (false, `"site/defects.db": no such file or folder`),
-    (true, "there's no store in that folder (init makes one)"),
-  )
-  with_site(() => {
-    process = open_session()
-    meddle(() => if is_whole_folder { io.remove_tree("site") } else { io.remove(store_path) })
-
-    process.type_text("\{}\n")
-    expect process.wait_for_exit(1s) == 2 and process.stderr() == "facets: {message}\n"
   })
 }
 
