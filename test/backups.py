@@ -9,7 +9,8 @@ import subprocess
 import textwrap
 from pathlib import Path
 
-PROGRAM = os.environ["PROGRAM"]
+from harness import PROGRAM, make_store
+
 README = (Path(__file__).resolve().parent.parent / "README.md").read_text()
 SECTION = README.split("## Backing up and restoring\n")[1].split("\n## ")[0]
 *SETUP, BACKUP, RESTORE = map(textwrap.dedent, re.findall(r"(?m)(?:^    .*\n)+", SECTION))
@@ -26,14 +27,6 @@ echo >> steps
 if [ "$(wc -l < steps)" -eq "${{FAILING_STEP:-0}}" ]; then exit 1; fi
 exec {program} "$@"
 """
-
-
-def make_file(site, size):
-    rows = "".join(f"{site}{n},,Tiling,Open,,Blk 1/L2\n" for n in range(size))
-    sheet = "id,description,trade,status,contractor,locations\n" + rows
-    subprocess.check_call([PROGRAM, site, "init"])
-    subprocess.check_output([PROGRAM, site, "import", "-"], input=sheet.encode())
-    return Path(site, "defects.db").read_bytes()
 
 
 def copies(shell, job, source, target, preamble=""):
@@ -72,7 +65,7 @@ for word in set(re.findall(r"[a-z]+", "".join([*SETUP, BACKUP, RESTORE]))):
         Path("path", word).write_text(STAND_IN.format(program=shlex.quote(program)))
         Path("path", word).chmod(0o755)
 os.environ["PATH"] = os.path.abspath("path") + os.pathsep + os.environ["PATH"]
-old, new = make_file("old", 1500), make_file("new", 2000)
+old, new = make_store("old", 1500), make_store("new", 2000)
 
 for shell, job in itertools.product(SHELLS, JOBS):
     for target in [old, old[:-40], b"", None]:

@@ -7,12 +7,12 @@ The number of defects can be given as an argument.
 import csv
 import io
 import json
-import os
 import random
-import subprocess
 import sys
+from pathlib import Path
 
-PROGRAM = os.environ["PROGRAM"]
+from harness import run, sheet
+
 SIZE = int(sys.argv[1]) if len(sys.argv) > 1 else 30_000
 CATEGORIES = ["trade", "status", "contractor", "location"]
 ROOMS = ["Kitchen", "Bath", "Living", "Bedroom 1", "Yard"]
@@ -32,16 +32,9 @@ def new_defect(number):
     }
 
 
-def run(*arguments):
-    return subprocess.check_output([PROGRAM, "site", *arguments], text=True)
-
-
 def import_defects(batch):
-    with open("batch.csv", "w", newline="") as file:
-        writer = csv.DictWriter(file, batch[0].keys())
-        writer.writeheader()
-        writer.writerows({**each, "locations": ";".join(each["locations"])} for each in batch)
-    run("import", "batch.csv")
+    Path("batch.csv").write_text(sheet(batch))
+    run("site", "import", "batch.csv")
     defects.update((each["id"], each) for each in batch)
 
 
@@ -75,7 +68,7 @@ def check(filters, answer):
 
 def check_branch(filters, whole, place):
     line = json.dumps({**filters, "page": 2, "inside": place})
-    answer = json.loads(subprocess.check_output([PROGRAM, "site", "session"], input=line, text=True))
+    answer = json.loads(run("site", "session", input=line))
     *others, locations = whole["counts"]
     ends = [place, *filters.get("location", [])]
     kept = [
@@ -92,30 +85,30 @@ def check_update(filters, names):
     changed = sum(each != {**each, **names} for each in matches)
     options = [f"--{category}={value}" for category, value in filters.items()]
     options += [f"--set-{field}={name or ''}" for field, name in names.items()]
-    summary = run("update", *options, f"--expect={len(matches)}")
+    summary = run("site", "update", *options, f"--expect={len(matches)}")
     assert summary == f"{len(matches)} matched, {changed} changed\n", (filters, summary)
     for each in matches:
         each.update(names)
 
     exported = [
         {**row, "contractor": row["contractor"] or None, "locations": row["locations"].split(";")}
-        for row in csv.DictReader(io.StringIO(run("export")))
+        for row in csv.DictReader(io.StringIO(run("site", "export")))
     ]
     assert exported == list(defects.values()), filters
-    run("check")
+    run("site", "check")
 
 
 # The first two imports make snapshots, and the later edits stay in the log.
 defects = {}
-run("init")
+run("site", "init")
 import_defects([new_defect(number) for number in range(SIZE)])
 import_defects([new_defect(number) for number in rng.sample(range(2 * SIZE), SIZE // 2)])
 import_defects([new_defect(number) for number in rng.sample(range(2 * SIZE), 600)])
 removed = rng.sample(list(defects), 300)
-run("remove", *removed)
+run("site", "remove", *removed)
 for id in removed:
     del defects[id]
-run("check")
+run("site", "check")
 
 having = {category: {} for category in CATEGORIES}
 for defect in defects.values():
@@ -135,7 +128,7 @@ cases = [
 for filters, planned in cases:
     plans = [None, "lists", "pass"]
     lines = "".join(json.dumps({**filters, "page": 2, "plan": plan}) + "\n" for plan in plans)
-    output = subprocess.check_output([PROGRAM, "site", "session"], input=lines, text=True)
+    output = run("site", "session", input=lines)
     answers = [json.loads(line) for line in output.splitlines()]
     assert [answer["plan"] for answer in answers] == [planned, "lists", "pass"], filters
     for answer in answers:

@@ -1,23 +1,18 @@
 #!/usr/bin/env python3
 """Edits a store while a crowd of other runs keeps reading it, by each command that only reads."""
-import os
-import subprocess
 import threading
 import time
 from concurrent.futures import ThreadPoolExecutor
 
-SITE = [os.environ["PROGRAM"], "site"]
+from harness import defect, run, sheet
+
 READERS = 12
 PATIENCE = 15  # An edit takes well under a second, unless it's being kept out.
 
 
-def run(*arguments, **options):
-    subprocess.run([*SITE, *arguments], check=True, stdout=subprocess.DEVNULL, **options)
-
-
 def repeat(arguments, is_done):
     while not is_done.is_set():
-        run(*arguments, input=b"{}\n")
+        run("site", *arguments, input="{}\n")
 
 
 def edit_beside(arguments):
@@ -27,15 +22,18 @@ def edit_beside(arguments):
         try:
             for turn in range(5):
                 time.sleep(0.2)  # The last edit lined the readers up, so let them drift apart.
-                run("amend", "D1", "--status", f"Turn {turn}", timeout=PATIENCE)
+                run("site", "amend", "D1", "--status", f"Turn {turn}", timeout=PATIENCE)
         finally:
             is_done.set()
     for reader in readers:
         reader.result()
 
 
-rows = "".join(f"D{n},,Trade {n % 12},Open,,Blk {n % 7}/L{n % 20}/Bath\n" for n in range(30_000))
-run("init")
-run("import", "-", input="id,description,trade,status,contractor,locations\n" + rows, text=True)
+defects = (
+    defect(f"D{n}", trade=f"Trade {n % 12}", location=f"Blk {n % 7}/L{n % 20}/Bath")
+    for n in range(30_000)
+)
+run("site", "init")
+run("site", "import", "-", input=sheet(defects))
 for reading in [["query"], ["show", "D1"], ["check"], ["export"], ["session"]]:
     edit_beside(reading)

@@ -7,7 +7,8 @@ import subprocess
 import time
 from pathlib import Path
 
-PROGRAM = os.environ["PROGRAM"]
+from harness import make_store, run, start
+
 REFUSED = (2, None, None)
 
 WRITERS = [
@@ -24,18 +25,6 @@ SWITCHES = [
 ]
 
 
-def run(site, command, **options):
-    return subprocess.run([PROGRAM, site, *command.split()], capture_output=True, **options)
-
-
-def make_file(site, size):
-    rows = "".join(f"{site}{n},,Tiling,Open,,Blk 1/L2\n" for n in range(size))
-    sheet = "id,description,trade,status,contractor,locations\n" + rows
-    run(site, "init", check=True)
-    run(site, "import -", input=sheet.encode(), check=True)
-    return Path(site, "defects.db").read_bytes()
-
-
 def start_over():
     subprocess.check_call("rm -rf a b old; mkdir a b; ln -sfn a current", shell=True)
     for site, contents in files.items():
@@ -45,20 +34,20 @@ def start_over():
 def change_to(site, folder):
     """Returns None if a site's file still has its bytes, and otherwise what a query shows."""
     if Path(folder, "defects.db").read_bytes() != files[site]:
-        return run(folder, "query --page-size 1", check=True).stdout
+        return run(folder, "query", "--page-size", "1")
 
 
 def outcome_alone(writer, site):
     start_over()
-    return run(site, writer).returncode, change_to("a", "a"), change_to("b", "b")
+    return start(site, *writer.split()).wait(), change_to("a", "a"), change_to("b", "b")
 
 
-files = {"a": make_file("a", 200_000), "b": make_file("b", 250_000)}
+files = {"a": make_store("a", 200_000), "b": make_store("b", 250_000)}
 alone = {(writer, site): outcome_alone(writer, site) for writer in WRITERS for site in files}
 
 for writer, (switch, a, b), delay in itertools.product(WRITERS, SWITCHES, [0, 0.01, 0.03]):
     start_over()
-    process = subprocess.Popen([PROGRAM, "current", *writer.split()])
+    process = start("current", *writer.split())
     time.sleep(delay)
     subprocess.check_call(switch, shell=True)
     outcome = (process.wait(), change_to("a", a), change_to("b", b))
@@ -69,7 +58,7 @@ for writer, (switch, a, b) in itertools.product(WRITERS, SWITCHES[:2]):
     start_over()
     lock = os.open("current", os.O_RDONLY)
     fcntl.flock(lock, fcntl.LOCK_EX)
-    process = subprocess.Popen([PROGRAM, "current", *writer.split()])
+    process = start("current", *writer.split())
     time.sleep(0.3)
     assert process.poll() is None, writer
     subprocess.check_call(switch, shell=True)

@@ -1,5 +1,5 @@
 #!/bin/sh
-# Tries the built program, $PROGRAM, in an empty folder.
+# Checks that the built program's output reaches a file, and that it reports output that's lost.
 set -eu
 
 "$PROGRAM" site init
