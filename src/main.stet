@@ -13,7 +13,7 @@ import ./report
 import ./session
 import ./sheet
 import ./store
-import ./turn { Turn }
+import ./store_file { Turn, WrongFolder }
 
 // Keeps building defects in FOLDER, and finds them with a count beside every filter choice.
 data Options {
@@ -102,14 +102,14 @@ fn run(options: Options) {
     io.lock,
     io.Folder.open_to_edit,
     io.Folder.lock,
-    turn.create,
+    store_file.create,
     Turn.replace,
     Turn.append,
   ]
 
   // Looking at a store never changes it.
   claim if options.command is :query(_) | :export(_) | :show(_) | :check | :session {
-    turn.create never called and Turn.replace never called and Turn.append never called
+    store_file.create never called and Turn.replace never called and Turn.append never called
   }
 
   folder = options.folder.path()
@@ -146,9 +146,9 @@ fn main() -> u8 {
     run(options)
   } catch e {
     exit_code: u8 = match e {
-      store.Problem(:damaged(_) | :misfiled(_)) => 3
+      store.Problem(_) => 3
       io.Error(io.Error { reason: :closed, .. }) => return 141  // As after `| head`.
-      io.Error(_) | store.Problem(:no_store) => 2
+      io.Error(_) | WrongFolder(:no_store) => 2
       else => 1
     }
 

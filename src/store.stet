@@ -9,25 +9,25 @@
 //
 // An older file has no marks, and an empty frame, its seal, may end its log. It's read as it is,
 // and its next change makes a new snapshot.
+//
+// This module gives the bytes their meaning, and store_file.stet does all the locking, reading and
+// writing.
 import bytes
-import io
 import ./defect { Defect }
 import ./frames { Place }
 import ./header { Header, Mark, Marks }
 import ./index { Index, Misfiled, Snapshot }
 import ./register { Edit, is_left_by_all }
-import ./turn { Turn, file_in }
+import ./store_file { Turn }
 
 // Every run replays the log, so a change that would take it past this makes a snapshot instead.
 const max_logged_edits = 1000
 
-pub type Problem = no_store | already_a_store | damaged(offset: Size) | misfiled(Misfiled)
+pub type Problem = damaged(offset: Size) | misfiled(Misfiled)
 
 pub Problem is Shown {
   fn text(self) -> Text {
     match self {
-      :no_store => "there's no store in that folder (init makes one)"
-      :already_a_store => "there's already a store in that folder"
       :damaged(offset) =>
         "the store is damaged at or after byte {offset}, so restore it from a backup"
       :misfiled(:defect(id)) => "the lists disagree with defect {id} (compact rebuilds them)"
@@ -49,19 +49,10 @@ pub type Store {
 
 pub fn create(folder: Path) {
   (head, snapshot) = encode(Index.new())
-  turn.create(folder, head + snapshot) catch io.Error { reason: :exists, .. } {
-    fail Problem.already_a_store
-  }
+  store_file.create(folder, head + snapshot)
 }
 
-pub fn open(folder: Path) -> Store { decode(read_in_turn(folder)) }
-
-// Shared locks that keep overlapping never let a writer in. So a reader holds one only while it
-// copies bytes, here and in `unread_log`, and makes sense of them afterward.
-fn read_in_turn(folder: Path) -> List<u8> {
-  _lock = lock_to_read(folder)
-  io.read(file_in(folder)) catch io.Error { reason: :missing, .. } { fail Problem.no_store }
-}
+pub fn open(folder: Path) -> Store { decode(store_file.read(folder)) }
 
 // Catches up with other runs.
 pub fn Store.refresh(edit self, folder: Path) {
@@ -77,12 +68,8 @@ pub fn Store.refresh(edit self, folder: Path) {
 // Returns the file's marks, and its bytes from `end` on. Returns none if there's a new snapshot, or
 // the file no longer has what was replayed, as when a backup has been put back.
 fn Store.unread_log(self, folder: Path) -> (Marks?, List<u8>)? {
-  _lock = lock_to_read(folder)
-  file = io.open(file_in(folder))
-  found = try header.decode(try file.read_exact(0, @start.offset))
-  if found.start != @start or file.size() < @end.offset { return none }
-  log = file.reader(at: @end.offset - @log.size).read_all()
-  (found.marks, copy try log.strip_prefix(@log))
+  (marks, log) = try store_file.read_log(folder, @start, @end.offset - @log.size)
+  (marks, copy try log.strip_prefix(@log))
 }
 
 // Makes the edits that `decide` returns, all or none. No other run changes the store in between.
@@ -94,7 +81,7 @@ pub fn change<E>(folder: Path, decide: fn(Index) -> List<Edit> fails E) {
     last load(source) returned loaded and identical(committed, loaded) and identical(into, source)
   }
 
-  held = take_turn(folder)
+  held = Turn.wait_for(folder)
   store = load(held)
   edits = decide(store.index)
   store.commit(held, edits)
@@ -141,19 +128,9 @@ pub fn compact(folder: Path) {
       and identical(into, source)
   }
 
-  held = take_turn(folder)
+  held = Turn.wait_for(folder)
   Store { index, .. } = load(held)
   save(held, index.rebuilt([]))
-}
-
-fn lock_to_read(folder: Path) -> io.Lock {
-  io.lock("{folder}/", shared: true) catch io.Error { reason: :missing, .. } {
-    fail Problem.no_store
-  }
-}
-
-fn take_turn(folder: Path) -> Turn {
-  Turn.wait_for(folder) catch io.Error { reason: :missing, .. } { fail Problem.no_store }
 }
 
 fn load(held: Turn) -> Store { decode(held.read()) }

@@ -1,5 +1,7 @@
+import io
 import system { FakeDisk }
 import ./samples { Step, survivors }
+import ./store_file { WrongFolder }
 
 with Fs, Disk, FileInfo, FileControl = FakeDisk.new()
 
@@ -295,10 +297,10 @@ test "a removed defect that's still listed has its own message" {
 }
 
 test "a store is made once, and only on request" {
-  expect open("site") fails Problem.no_store
-  expect put("D1") fails Problem.no_store
+  expect open("site") fails WrongFolder.no_store
+  expect put("D1") fails WrongFolder.no_store
   create("site")
-  expect create("site") fails Problem.already_a_store
+  expect create("site") fails WrongFolder.already_a_store
 }
 
 test "an open store catches up with changes, a new snapshot and a restored backup" {

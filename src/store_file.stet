@@ -1,31 +1,51 @@
-// A writer's turn at a store's file.
-//
-// A path may lead somewhere else each time that it's used. So a turn opens its folder once, and
-// locks, reads and writes through that. Another program may also replace the file without taking a
-// turn, so each write comes just after a check that the file is still the one that was read.
+// Locks, reads and writes a store's file. Commands take turns by locking its folder: readers share
+// that lock, and a writer has it alone.
 import file_changes { PendingFile, SaveOptions }
 import io
 import ./frames { Place }
-import ./header { Mark }
+import ./header { Mark, Marks }
 
 const file_name = "defects.db"
 
 // The name is spelled out, so that the compiler can check this against the program's limits.
-pub fn file_in(folder: Path) -> Path { "{folder}/defects.db" }
+fn file_in(folder: Path) -> Path { "{folder}/defects.db" }
 
-// `entry` is what has the file's name, which may be a link, and `name` is where that leads in the
-// folder. `file` stays open so that no other can be given its identity.
-pub type Turn {
-  folder: io.Folder,
-  lock: io.Lock,
-  entry: io.Stat,
-  name: Text,
-  file: io.File,
-  seen: io.Stat,
-  seen_header: List<u8>?,
+pub type WrongFolder = no_store | already_a_store
+
+pub WrongFolder is Shown {
+  fn text(self) -> Text {
+    match self {
+      :no_store => "there's no store in that folder (init makes one)"
+      :already_a_store => "there's already a store in that folder"
+    }
+  }
 }
 
-// Makes the file in a folder that has none, and otherwise fails with `exists`.
+// Runs a step in which a missing folder or file means that there's no store.
+fn needing_store<T: Owned>(step: fn() -> T fails io.Error) -> T {
+  step() catch io.Error { reason: :missing, .. } { fail WrongFolder.no_store }
+}
+
+// Shared locks that keep overlapping never let a writer in. So a reader holds one only while it
+// copies bytes, and makes sense of them afterward.
+fn lock_to_read(folder: Path) -> io.Lock { needing_store(() => io.lock("{folder}/", shared: true)) }
+
+pub fn read(folder: Path) -> List<u8> {
+  _lock = lock_to_read(folder)
+  needing_store(() => io.read(file_in(folder)))
+}
+
+// Returns the file's marks, and its bytes from `offset` on. Returns none if it's too short for
+// that, or no longer has the snapshot that was at `start`.
+pub fn read_log(folder: Path, start: Place, offset: Int) -> (Marks?, List<u8>)? {
+  _lock = lock_to_read(folder)
+  file = io.open(file_in(folder))
+  found = try header.decode(try file.read_exact(0, start.offset))
+  if found.start != start or file.size() < offset { return none }
+  (found.marks, file.reader(at: offset).read_all())
+}
+
+// Makes the file in a folder that has none.
 pub fn create(path: Path, contents: [u8]) {
   // It never writes over a store.
   claim never uses files except [
@@ -40,24 +60,48 @@ pub fn create(path: Path, contents: [u8]) {
     durable and name == file_name and saved == contents
   }
 
-  io.make_folders(path)
-  folder = io.Folder.open_to_edit("{path}/")
-  _lock = folder.lock()
-  check_leads_to(path, folder)
-  if folder.exists(file_name) { fail folder.error(file_name, :exists) }  // Even on a full disk.
-  folder.save_new(file_name, contents)
+  {
+    io.make_folders(path)
+    folder = io.Folder.open_to_edit("{path}/")
+    _lock = folder.lock()
+    check_leads_to(path, folder)
+    if folder.exists(file_name) { fail WrongFolder.already_a_store }  // Even on a full disk.
+    folder.save_new(file_name, contents)
+  } catch io.Error { reason: :exists, .. } {
+    fail WrongFolder.already_a_store
+  }
+}
+
+// A writer's turn, which keeps every other command waiting until it's dropped.
+//
+// A path may lead somewhere else each time that it's used. So a turn opens its folder once, and
+// locks, reads and writes through that. Another program may also replace the file without taking a
+// turn, so each write comes just after a check that the file is still the one that was read.
+//
+// `entry` is what has the file's name, which may be a link, and `name` is where that leads in the
+// folder. `file` stays open so that no other can be given its identity.
+pub type Turn {
+  folder: io.Folder,
+  lock: io.Lock,
+  entry: io.Stat,
+  name: Text,
+  file: io.File,
+  seen: io.Stat,
+  seen_header: List<u8>?,
 }
 
 pub fn Turn.wait_for(path: Path) -> Turn {
-  folder = io.Folder.open_to_edit("{path}/")
-  lock = folder.lock()
-  entry = folder.stat(file_name) else fail folder.error(file_name, :missing)
-  name: Text = if entry.kind is :link { linked_name(path) } else { file_name }
-  check_leads_to(path, folder)
-  file = folder.open(name)
-  seen = file.stat()
-  seen_header = file.read_exact(0, header.size)
-  Turn { folder, lock, entry, name, file, seen, seen_header }
+  needing_store(() => {
+    folder = io.Folder.open_to_edit("{path}/")
+    lock = folder.lock()
+    entry = folder.stat(file_name) else fail folder.error(file_name, :missing)
+    name: Text = if entry.kind is :link { linked_name(path) } else { file_name }
+    check_leads_to(path, folder)
+    file = folder.open(name)
+    seen = file.stat()
+    seen_header = file.read_exact(0, header.size)
+    Turn { folder, lock, entry, name, file, seen, seen_header }
+  })
 }
 
 // An open folder follows no link, so this finds where the file's leads.
