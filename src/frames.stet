@@ -14,7 +14,7 @@ pub data Frames { payloads: List<[u8]>, size: Size }
 
 pub data Damaged { offset: Size }
 
-fn Place.plus(self, size: Size) -> Place { Place { ..self, offset: @offset + size } }
+pub fn Place.plus(self, size: Size) -> Place { Place { ..self, offset: @offset + size } }
 
 // Returns where the next frame goes, after one with this payload.
 pub fn Place.after(self, payload: [u8]) -> Place { @plus(header_size + payload.size) }

@@ -157,7 +157,9 @@ pub fn Turn.replace(self, head: [u8], body: [u8]) {
     if Disk.write_at(pending.file, 0, head) is :failed(reason) { fail @file.error(reason) }
     if Disk.write_at(pending.file, head.size, body) is :failed(reason) { fail @file.error(reason) }
 
-    // A plain commit would put this slow sync between the check and the rename.
+    // `commit` alone would sync and then rename, and so put a slow sync after the check. So this
+    // syncs first, and `commit_unsynced` does just the rename. The `commit` after it renames
+    // nothing, but syncs the folder, without which a power cut could undo the rename.
     if Disk.sync(pending.file, true) is :failed(reason) { fail @file.error(reason) }
     @check_unchanged()
     pending.commit_unsynced()
@@ -169,9 +171,13 @@ pub fn Turn.replace(self, head: [u8], body: [u8]) {
 pub fn Turn.append(self, end: Place, mark: Mark, payload: [u8]) {
   // A change is marked only once it has been synced, and confirmed only once it has been marked.
   claim if succeeds { io.Appender.sync returned _ and mark_frame returned _ }
+  claim if succeeds { last write_mark(_, mark, end.after(payload)) returned _ }
   claim before io.Appender.sync(_) { io.Appender.add returned _ }
   claim before mark_frame(_, written, place, marked) {
-    io.Appender.sync returned _ and written == mark and place == end and marked == payload
+    io.Appender.sync returned _
+      and written == mark
+      and place == end
+      and marked == frames.frame(end, payload)
   }
 
   // What's synced is the change's whole frame, just after the earlier ones, which are all kept.
@@ -188,25 +194,29 @@ pub fn Turn.append(self, end: Place, mark: Mark, payload: [u8]) {
     synced.added == frames.frame(end, payload) and synced.size == end.offset + synced.added.size
   }
 
-  file = @folder.open_to_write(@name, create: false)
+  file = @folder.open_to_write(@name, create: false)  // An appender can't write the mark.
   var log = @folder.open_appender(@name)
+
+  // Both were opened by name, so either may be another file, which had that name for a moment.
   if file.stat() != @seen or log.file.stat() != @seen or log.size != end.offset {
     fail file.error(:changed)
   }
 
+  // That can't tell if the file has lost its name since, or been overwritten by a copy of the same
+  // size and time. This can, since it looks at the names and the header.
   @check_unchanged()
-  log.add(frames.frame(end, payload))
+  frame = frames.frame(end, payload)
+  log.add(frame)
   log.sync()
-  mark_frame(file, mark, end, payload)
+  mark_frame(file, mark, end, frame)
 }
 
 // Marks the frame that was just added at `place`, unless another file has been copied over this
 // one.
-fn mark_frame(file: io.File, mark: Mark, place: Place, payload: [u8]) {
-  claim if succeeds { last write_mark(_, mark, place.after(payload)) returned _ }
+fn mark_frame(file: io.File, mark: Mark, place: Place, frame: [u8]) {
+  claim if succeeds { last write_mark(_, mark, place.plus(frame.size)) returned _ }
 
-  frame = frames.frame(place, payload)
-  end = place.after(payload)
+  end = place.plus(frame.size)
   if not has_at(file, place.offset, frame) { fail file.error(:changed) }
   write_mark(file, mark, end)
   if not has_at(file, place.offset, frame) {
