@@ -48,6 +48,8 @@ pub type Store {
 }
 
 pub fn create(folder: Path) {
+  claim before store_file.create(into, _) { into == folder }
+
   (head, snapshot) = encode(Index.new())
   store_file.create(folder, head + snapshot)
 }
@@ -72,9 +74,14 @@ fn Store.unread_log(self, folder: Path) -> (Marks?, List<u8>)? {
   (marks, copy try log.strip_prefix(@log))
 }
 
+spec fn is_turn_at(held: Turn, folder: Path) -> Bool {
+  any Turn.wait_for(path) returned given { path == folder and identical(held, given) }
+}
+
 // Makes the edits that `decide` returns, all or none. No other run changes the store in between.
 pub fn change<E>(folder: Path, decide: fn(Index) -> List<Edit> fails E) {
   claim if succeeds { Store.commit returned _ }
+  claim before Store.commit(_, into, _) { is_turn_at(into, folder) }
 
   // The edits are made to the store that was just loaded, so a new snapshot loses nothing of it.
   claim before Store.commit(committed, into, _) {
@@ -121,6 +128,8 @@ spec fn have_same_defects(one: Index, other: Index) -> Bool {
 
 // Folds the log into a new snapshot, which leaves out whatever was removed or replaced.
 pub fn compact(folder: Path) {
+  claim before save(into, _) { is_turn_at(into, folder) }
+
   // It loses no defect, and brings none back.
   claim before save(into, saved) {
     last load(source) returned loaded

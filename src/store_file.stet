@@ -10,6 +10,9 @@ const file_name = "defects.db"
 // The name is spelled out, so that the compiler can check this against the program's limits.
 fn file_in(folder: Path) -> Path { "{folder}/defects.db" }
 
+// The slash keeps a path from being taken for a file's.
+fn as_folder(path: Path) -> Path { "{path}/" }
+
 pub type WrongFolder = no_store | already_a_store
 
 pub WrongFolder is Shown {
@@ -28,7 +31,9 @@ fn needing_store<T: Owned>(step: fn() -> T fails io.Error) -> T {
 
 // Shared locks that keep overlapping never let a writer in. So a reader holds one only while it
 // copies bytes, and makes sense of them afterward.
-fn lock_to_read(folder: Path) -> io.Lock { needing_store(() => io.lock("{folder}/", shared: true)) }
+fn lock_to_read(folder: Path) -> io.Lock {
+  needing_store(() => io.lock(as_folder(folder), shared: true))
+}
 
 pub fn read(folder: Path) -> List<u8> {
   _lock = lock_to_read(folder)
@@ -45,6 +50,12 @@ pub fn read_log(folder: Path, start: Place, offset: Int) -> (Marks?, List<u8>)? 
   (found.marks, file.reader(at: offset).read_all())
 }
 
+spec fn was_opened_at(folder: io.Folder, path: Path) -> Bool {
+  any io.Folder.open_to_edit(named) returned opened {
+    named == as_folder(path) and identical(folder, opened)
+  }
+}
+
 // Makes the file in a folder that has none.
 pub fn create(path: Path, contents: [u8]) {
   // It never writes over a store.
@@ -56,13 +67,13 @@ pub fn create(path: Path, contents: [u8]) {
     io.Folder.save_new,
   ]
   claim if succeeds { io.Folder.save_new returned _ }
-  claim before io.Folder.save_new(_, name, saved, _, durable) {
-    durable and name == file_name and saved == contents
+  claim before io.Folder.save_new(folder, name, saved, _, durable) {
+    was_opened_at(folder, path) and name == "defects.db" and durable and saved == contents
   }
 
   {
     io.make_folders(path)
-    folder = io.Folder.open_to_edit("{path}/")
+    folder = io.Folder.open_to_edit(as_folder(path))
     _lock = folder.lock()
     check_leads_to(path, folder)
     if folder.exists(file_name) { fail WrongFolder.already_a_store }  // Even on a full disk.
@@ -91,8 +102,29 @@ pub type Turn {
 }
 
 pub fn Turn.wait_for(path: Path) -> Turn {
+  claim if succeeds { was_opened_at(result.folder, path) }
+
+  // Its file is that folder's defects.db, or where that leads if it's a link.
+  claim if succeeds {
+    any io.Folder.stat(folder, name) returned some(entry) {
+      identical(folder, result.folder)
+        and name == "defects.db"
+        and if entry.kind is :link {
+          link_leads_to(path, result.name)
+        } else {
+          result.name == "defects.db"
+        }
+    }
+  }
+
+  claim if succeeds {
+    any io.Folder.open(folder, name) returned file {
+      identical(folder, result.folder) and name == result.name and identical(file, result.file)
+    }
+  }
+
   needing_store(() => {
-    folder = io.Folder.open_to_edit("{path}/")
+    folder = io.Folder.open_to_edit(as_folder(path))
     lock = folder.lock()
     entry = folder.stat(file_name) else fail folder.error(file_name, :missing)
     name: Text = if entry.kind is :link { linked_name(path) } else { file_name }
@@ -104,8 +136,20 @@ pub fn Turn.wait_for(path: Path) -> Turn {
   })
 }
 
+// Whether the disk has said that the folder's defects.db is really the file `name` in that folder.
+spec fn link_leads_to(path: Path, name: Str) -> Bool {
+  any Disk.real_path(link) returned :ok(real_file) {
+    link == file_in(path)
+      and any Disk.real_path(folder) returned :ok(real_folder) {
+        folder == path and real_file.bytes == real_folder.bytes + "/".bytes + name.bytes
+      }
+  }
+}
+
 // An open folder follows no link, so this finds where the file's leads.
 fn linked_name(path: Path) -> Text {
+  claim if succeeds { link_leads_to(path, result) }
+
   link = file_in(path)
   real_path(link).strip_prefix("{real_path(path)}/") else fail io.error(link, :denied)
 }
@@ -119,7 +163,7 @@ fn real_path(path: Path) -> Text {
 
 // Whoever had the last turn may have put another folder in this one's place.
 fn check_leads_to(path: Path, folder: io.Folder) {
-  if not is_same_file(io.stat("{path}/"), folder.stat()) { fail io.error(path, :changed) }
+  if not is_same_file(io.stat(as_folder(path)), folder.stat()) { fail io.error(path, :changed) }
 }
 
 fn is_same_file(one: io.Stat?, other: io.Stat?) -> Bool {
@@ -147,8 +191,11 @@ pub fn Turn.replace(self, head: [u8], body: [u8]) {
     Disk.write_at(_, 0, head) returned :done and Disk.write_at(_, head.size, body) returned :done
   }
 
-  claim before PendingFile.commit_unsynced(_) {
-    Disk.sync returned :done and Turn.check_unchanged returned _
+  claim before PendingFile.commit_unsynced(pending) {
+    Disk.write_at(pending.file, 0, head) returned :done
+      and Disk.write_at(pending.file, head.size, body) returned :done
+      and Disk.sync(pending.file, _) returned :done
+      and Turn.check_unchanged returned _
   }
 
   claim before PendingFile.commit(_) { PendingFile.commit_unsynced returned _ }
@@ -180,7 +227,16 @@ pub fn Turn.append(self, end: Place, mark: Mark, payload: [u8]) {
       and marked == frames.frame(end, payload)
   }
 
-  // What's synced is the change's whole frame, just after the earlier ones, which are all kept.
+  // It writes to no file but the turn's, and each mark goes through the one that it opened for
+  // that.
+  claim never uses files except [
+    files.read,
+    io.Folder.open_appender,
+    io.Folder.open_to_write,
+    io.Appender.add,
+    io.Appender.sync,
+    write_mark,
+  ]
   claim before io.Folder.open_appender(folder, name, _, _, _, _) {
     identical(folder, @folder) and name == @name
   }
@@ -189,6 +245,11 @@ pub fn Turn.append(self, end: Place, mark: Mark, payload: [u8]) {
     identical(folder, @folder) and name == @name
   }
 
+  claim before write_mark(file, _, _) {
+    any io.Folder.open_to_write returned opened { identical(file, opened) }
+  }
+
+  // What's synced is the change's whole frame, just after the earlier ones, which are all kept.
   claim before io.Appender.add(_, _) { Turn.check_unchanged returned _ }
   claim before io.Appender.sync(synced) {
     synced.added == frames.frame(end, payload) and synced.size == end.offset + synced.added.size
@@ -246,9 +307,11 @@ fn write_mark(file: io.File, mark: Mark, end: Place) {
   claim never uses files except [io.File.write_at, io.File.sync]
   claim io.File.write_at.calls.size <= 1
   claim if succeeds { io.File.sync returned _ }
-  claim before io.File.sync(_) { io.File.write_at returned _ }
-  claim before io.File.write_at(_, at, written) {
-    at == header.mark_offset(mark) and written == header.mark_bytes(mark, end)
+  claim before io.File.sync(synced) { identical(synced, file) and io.File.write_at returned _ }
+  claim before io.File.write_at(into, at, written) {
+    identical(into, file)
+      and at == header.mark_offset(mark)
+      and written == header.mark_bytes(mark, end)
   }
 
   file.write_at(header.mark_offset(mark), header.mark_bytes(mark, end))
