@@ -42,7 +42,7 @@ pub table Flaw      | message: Str {
   control_character | "can't have a control character"
   semicolon         | "can't have a semicolon, which separates locations"
   chinese_semicolon | "can't have a Chinese semicolon (only ; separates an import's locations)"
-  too_deep          | "can't be more than 32 levels deep"
+  too_deep          | "can't be more than {max_levels} levels deep"
 }
 
 pub data BadName { field: Text, flaw: Flaw }
@@ -70,9 +70,7 @@ fn clean_location(typed: Str) -> Text {
   parts = path.split('/').map(part => unicode.trim(part))
   if parts.any(part => part.is_empty()) { fail BadName { field, flaw: :blank_part } }
   cleaned = parts.join("/")
-  if cleaned.bytes.count(byte => byte == '/') >= max_levels {
-    fail BadName { field, flaw: :too_deep }
-  }
+  if Category.location.level_of(cleaned) > max_levels { fail BadName { field, flaw: :too_deep } }
 
   cleaned
 }
@@ -233,6 +231,11 @@ pub fn Defect.with_names(self, names: NewNames) -> Defect {
   renamed
 }
 
+// Having no contractor is a blank in a list of choices and in a sheet.
+pub fn Defect.contractor_or_blank(self) -> Str {
+  if @contractor is some(name) { name } else { no_contractor }
+}
+
 // Returns the choices that show this defect. A floor is there once for each of its tagged rooms.
 pub fn Defect.choices(self, category: Category) -> List<Str> {
   claim every choice: Text { result.has(choice) == is_under(self, category, choice) }
@@ -240,7 +243,7 @@ pub fn Defect.choices(self, category: Category) -> List<Str> {
   match category {
     :trade => [@trade[..]]
     :status => [@status[..]]
-    :contractor => if @contractor is some(name) { [name[..]] } else { [no_contractor] }
+    :contractor => [@contractor_or_blank()]
     :location => @locations.flat_map(path => category.lineage(path))
   }
 }

@@ -217,7 +217,7 @@ fn unassigned_slots(defects: [Defect]) -> List<Size> {
 
   var slots = List<Size>()
   for slot, found in defects {
-    if (found.contractor else no_contractor) == no_contractor { slots.push(slot) }
+    if found.contractor_or_blank() == no_contractor { slots.push(slot) }
   }
 
   slots

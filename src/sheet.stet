@@ -131,7 +131,7 @@ pub fn write(defects: [Defect]) -> Text {
       found.description,
       found.trade,
       found.status,
-      found.contractor else "",
+      found.contractor_or_blank(),
       locations,
     ]
     text.add(cells.map(cell => written_cell(cell)).join(","))
