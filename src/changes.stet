@@ -1,7 +1,7 @@
 // Turns what a coordinator asks for into edits, or refuses it.
 import cli
 import system
-import ./defect { Category, Defect, Draft, NewNames }
+import ./defect { Category, Defect, Draft, Revision }
 import ./index { Index }
 import ./query { Filters }
 import ./register { Edit, Register }
@@ -67,7 +67,9 @@ pub fn find(register: Register, typed_id: Str) -> read Defect {
 }
 
 spec fn Amendment.is_acceptable(self) -> Bool {
-  NewNames.of(@trade, @status, @contractor) succeeds
+  (@trade is not some(trade) or Category.trade.clean(trade) succeeds)
+    and (@status is not some(status) or Category.status.clean(status) succeeds)
+    and (@contractor is not some(contractor) or Category.contractor.clean(contractor) succeeds)
     and (@description is not some(given) or typed_description(given) succeeds)
     and every typed in @location {
       Category.location.clean(typed) succeeds and not defect.joins_places(typed)
@@ -93,10 +95,9 @@ pub fn amend(register: Register, id: Str, fields: Amendment) -> Edit {
 
   current = find(register, id)
   description = fields.description.map(given => typed_description(given))
-  var amended = current.with_names(NewNames.of(fields.trade, fields.status, fields.contractor))
-  if description is some(typed) { amended.set_description(typed) }
-  if not fields.location.is_empty() { amended.set_locations(fields.location) }
-  :put(amended)
+  revision =
+    Revision.of(fields.trade, fields.status, fields.contractor, fields.location, description)
+  :put(current.revised(revision))
 }
 
 pub fn remove(register: Register, id: Str) -> Edit { :remove(find(register, id).id) }
@@ -114,14 +115,14 @@ pub data Update {
 
 pub Update is cli.Cli { expected as "--expect N" }
 
-fn Update.names(self) -> NewNames { NewNames.of(@set_trade, @set_status, @set_contractor) }
+fn Update.revision(self) -> Revision { Revision.of(@set_trade, @set_status, @set_contractor) }
 
 // Returns an edit for each match that doesn't have the new names already.
 pub fn update(index: Index, filters: Filters, request: Update) -> List<Edit> {
   // It's refused just for a bad name, or if the query's total isn't the one that's expected.
   claim if index.is_filed() {
     succeeds
-      == (request.names() succeeds
+      == (request.revision() succeeds
         and filters.selected() returns selected
         and shown_by(selected, index.register.slots).size == request.expected)
   }
@@ -136,13 +137,13 @@ pub fn update(index: Index, filters: Filters, request: Update) -> List<Edit> {
       result.has(:put(new)) == any current: Defect {
         index.register.holds(current)
           and shows(filters.selected(), current)
-          and new == current.with_names(request.names())
+          and new == current.revised(request.revision())
           and new != current
       }
     }
   }
 
-  names = request.names()
+  revision = request.revision()
   matches = filters.matches(index)
   if matches.size != request.expected {
     fail Refusal.unexpected_total(matches.size, request.expected)
@@ -153,11 +154,11 @@ pub fn update(index: Index, filters: Filters, request: Update) -> List<Edit> {
   for done, current in take matches {
     invariant every new: Defect {
       edits.has(:put(new))
-        == any earlier in matched[..done] { new == earlier.with_names(names) and new != earlier }
+        == any earlier in matched[..done] { new == earlier.revised(revision) and new != earlier }
     }
 
-    renamed = current.with_names(names)
-    if renamed != current { edits.push(:put(renamed)) }
+    revised = current.revised(revision)
+    if revised != current { edits.push(:put(revised)) }
   }
 
   edits

@@ -168,6 +168,74 @@ pub fn Category.own_name(self, value: Str) -> Str {
 // Whether what was typed as one location is really several, with a Chinese semicolon between them.
 pub spec fn joins_places(typed: Str) -> Bool { typed.contains("；") }
 
+pub type FieldChange<T> = keep | set(T)
+
+// Checked and trimmed values to give to a defect.
+pub type Revision {
+  pub readonly trade: FieldChange<Text> = :keep,
+  pub readonly status: FieldChange<Text> = :keep,
+  pub readonly contractor: FieldChange<Text?> = :keep,
+  pub readonly locations: FieldChange<List<Text>> = :keep,
+  pub readonly description: FieldChange<Text> = :keep,
+}
+
+// Checks the fields that were typed, whether for a new defect, an amendment or an update.
+pub fn Revision.of(
+  trade: Str?,
+  status: Str?,
+  contractor: Str?,
+  locations: [Text] = [],
+  description: Str? = none,
+) -> Revision {
+  // It keeps just the fields that aren't given.
+  claim if succeeds {
+    (result.trade is :keep) == (trade is none)
+      and (result.status is :keep) == (status is none)
+      and (result.contractor is :keep) == (contractor is none)
+      and (result.locations is :keep) == locations.is_empty()
+      and (result.description is :keep) == (description is none)
+  }
+
+  // A blank contractor leaves a defect with none, and any other is stored as a filter would name
+  // it.
+  claim if succeeds and contractor is some(typed) {
+    name = Category.contractor.clean(typed)
+    result.contractor is :set(stored)
+      and if name == no_contractor { stored is none } else { stored == name }
+  }
+
+  var revision = Revision {}
+  if trade is some(typed) { revision.trade = :set(Category.trade.clean(typed)) }
+  if status is some(typed) { revision.status = :set(Category.status.clean(typed)) }
+  if contractor is some(typed) { revision.contractor = :set(clean_contractor(typed)) }
+  if not locations.is_empty() { revision.locations = :set(new_locations(locations)) }
+  if description is some(typed) { revision.description = :set(unicode.trim(typed)) }
+  revision
+}
+
+spec fn FieldChange.turns<T: Equal>(self, before: T, after: T) -> Bool {
+  match self {
+    :keep => after == before
+    :set(value) => after == value
+  }
+}
+
+pub fn Defect.revised(take self, take revision: Revision) -> Defect {
+  claim result.id == old @id
+  claim (old revision).trade.turns(old @trade, result.trade)
+  claim (old revision).status.turns(old @status, result.status)
+  claim (old revision).contractor.turns(old @contractor, result.contractor)
+  claim (old revision).locations.turns(old @locations, result.locations)
+  claim (old revision).description.turns(old @description, result.description)
+
+  if take revision.trade is :set(value) { @trade = value }
+  if take revision.status is :set(value) { @status = value }
+  if take revision.contractor is :set(value) { @contractor = value }
+  if take revision.locations is :set(value) { @locations = value }
+  if take revision.description is :set(value) { @description = value }
+  self
+}
+
 pub fn Defect.of(draft: Draft) -> Defect {
   claim if succeeds {
     every typed in draft.locations { not joins_places(typed) }
@@ -179,56 +247,12 @@ pub fn Defect.of(draft: Draft) -> Defect {
 
   id = clean_id(draft.id)
   if draft.locations.is_empty() { fail BadName { field: Category.location.name, flaw: :blank } }
-  Defect {
-    id,
-    description: unicode.trim(draft.description),
-    trade: Category.trade.clean(draft.trade),
-    status: Category.status.clean(draft.status),
-    contractor: clean_contractor(draft.contractor),
-    locations: new_locations(draft.locations),
-  }
-}
 
-pub fn Defect.set_description(edit self, typed: Str) { @description = unicode.trim(typed) }
-
-pub fn Defect.set_locations(edit self, typed: [Text]) {
-  require not typed.is_empty()
-
-  @locations = new_locations(typed)
-}
-
-// Checked and trimmed names to give to defects. A field that's none is left as it is.
-pub type NewNames {
-  pub readonly trade: Text?,
-  pub readonly status: Text?,
-  pub readonly contractor: Text?,  // This can be `no_contractor`.
-}
-
-pub fn NewNames.of(trade: Text?, status: Text?, contractor: Text?) -> NewNames {
-  NewNames {
-    trade: trade.map(typed => Category.trade.clean(typed)),
-    status: status.map(typed => Category.status.clean(typed)),
-    contractor: contractor.map(typed => Category.contractor.clean(typed)),
-  }
-}
-
-pub fn Defect.with_names(self, names: NewNames) -> Defect {
-  claim result.id == @id and result.description == @description and result.locations == @locations
-  claim result.trade == (names.trade else @trade) and result.status == (names.status else @status)
-  claim if names.contractor == no_contractor {
-    result.contractor is none
-  } else {
-    result.contractor == (names.contractor else @contractor)
-  }
-
-  var renamed = self
-  if names.trade is some(name) { renamed.trade = name }
-  if names.status is some(name) { renamed.status = name }
-  if names.contractor is some(name) {
-    renamed.contractor = if name == no_contractor { none } else { name }
-  }
-
-  renamed
+  // A new defect is a blank one that's given every field.
+  blank = Defect { id, description: "", trade: "", status: "", contractor: none, locations: [] }
+  blank.revised(
+    Revision.of(draft.trade, draft.status, draft.contractor, draft.locations, draft.description)
+  )
 }
 
 // Having no contractor is a blank in a list of choices and in a sheet.
