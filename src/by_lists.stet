@@ -199,6 +199,16 @@ fn count_facet(
   tally(facets[own], others)
 }
 
+fn every_slot(slot_count: Size) -> List<Size> { List.filled_by(slot_count, slot => Size(slot)) }
+
+// Finds the matches, and counts nothing.
+pub fn passing_slots(facets: [Facet], filters: [Filter], slot_count: Size) -> List<Size> {
+  proved require fits(facets, filters, slot_count)
+  claim has_right_slots(result, facets, filters, slot_count)
+
+  intersect(passing_lists(facets, filters), skipped: none) else every_slot(slot_count)
+}
+
 pub fn run(facets: [Facet], filters: [Filter], slot_count: Size) -> Found {
   proved require fits(facets, filters, slot_count)
   claim has_right_slots(result.slots, facets, filters, slot_count)
@@ -214,5 +224,5 @@ pub fn run(facets: [Facet], filters: [Filter], slot_count: Size) -> Found {
     facets.size,
     own => count_facet(facets, filters, own, lists, matches, slot_count),
   )
-  Found { slots: matches else List.filled_by(slot_count, slot => Size(slot)), counts }
+  Found { slots: matches else every_slot(slot_count), counts }
 }

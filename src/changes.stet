@@ -2,8 +2,8 @@
 import cli
 import system
 import ./defect { Category, Defect, Draft, Revision }
+import ./filters { Filters }
 import ./index { Index }
-import ./query { Filters }
 import ./register { Edit, Register }
 import ./selection { shown_by, shows }
 

@@ -7,7 +7,8 @@ import io
 import json
 import system
 import ./changes { Addition, Amendment, Update }
-import ./query { Filters, Query }
+import ./filters { Filters }
+import ./query { Query }
 import ./register { Edit }
 import ./report
 import ./session

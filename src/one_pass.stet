@@ -35,6 +35,10 @@ fn Sieve.of(facet: Facet, filter: Filter) -> Sieve {
   :only(is_chosen)
 }
 
+fn sieves_for(facets: [Facet], filters: [Filter]) -> List<Sieve> {
+  List.filled_by(facets.size, own => Sieve.of(facets[own], filters[own]))
+}
+
 inline fn Sieve.lets_through(self, facet: Facet, slot: Size) -> Bool {
   claim every filter: Filter {
     if stands_for(self, facet, filter) { result == passes(facet, filter, slot) }
@@ -43,7 +47,12 @@ inline fn Sieve.lets_through(self, facet: Facet, slot: Size) -> Bool {
   self is not :only(is_chosen) or facet.tags[slot].any(choice => is_chosen[choice])
 }
 
-fn judge(facets: [Facet], sieves: [Sieve], slot: Size, filters: ProofOnly<[Filter]>) -> Verdict {
+inline fn judge(
+  facets: [Facet],
+  sieves: [Sieve],
+  slot: Size,
+  filters: ProofOnly<[Filter]>,
+) -> Verdict {
   proved require stand_for(sieves, facets, filters)
   claim (result is :matches) == passes_all(facets, filters, slot)
   claim if result is :fails_only(own) { own < facets.size }
@@ -93,12 +102,28 @@ fn credit_slot(edit counts: List<List<Int>>, facets: [Facet], slot: Size, verdic
   }
 }
 
+// Finds the matches, and counts nothing.
+pub fn passing_slots(facets: [Facet], filters: [Filter], slot_count: Size) -> List<Size> {
+  proved require fits(facets, filters, slot_count)
+  claim has_right_slots(result, facets, filters, slot_count)
+
+  sieves = sieves_for(facets, filters)
+  var slots = List<Size>()
+  for slot in 0..slot_count {
+    invariant has_right_slots(slots, facets, filters, slot)
+
+    if judge(facets, sieves, slot, proof_only(filters)) is :matches { slots.push(slot) }
+  }
+
+  slots
+}
+
 pub fn run(facets: [Facet], filters: [Filter], slot_count: Size) -> Found {
   proved require fits(facets, filters, slot_count)
   claim has_right_slots(result.slots, facets, filters, slot_count)
   claim has_right_counts(result.counts, facets, filters, slot_count)
 
-  sieves = List.filled_by(facets.size, own => Sieve.of(facets[own], filters[own]))
+  sieves = sieves_for(facets, filters)
   var slots = List<Size>(), counts = facets.map(facet => List.filled(facet.lists.size, 0))
   for slot in 0..slot_count {
     // So far, this is the answer for a store that ends at this slot.

@@ -34,3 +34,19 @@ pub fn Plan.run(self, facets: [Facet], filters: [Filter], slot_count: Size) -> F
     :pass => one_pass.run(facets, filters, slot_count)
   }
 }
+
+// Finds the same slots as `run`, and counts nothing.
+pub fn Plan.passing_slots(
+  self,
+  facets: [Facet],
+  filters: [Filter],
+  slot_count: Size,
+) -> List<Size> {
+  proved require fits(facets, filters, slot_count)
+  claim has_right_slots(result, facets, filters, slot_count)
+
+  match self {
+    :lists => by_lists.passing_slots(facets, filters, slot_count)
+    :pass => one_pass.passing_slots(facets, filters, slot_count)
+  }
+}

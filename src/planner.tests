@@ -14,4 +14,6 @@ test "narrow filters use the lists, and wide ones the pass" {
 
 test "either plan gives the same answer" (world: World, plan: Plan) {
   expect plan.run(world.facets(), world.filters(), world.rows.size) == world.expected()
+  expect plan.passing_slots(world.facets(), world.filters(), world.rows.size)
+    == world.expected().slots
 }

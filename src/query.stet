@@ -3,9 +3,10 @@ import cli
 import json { Json }
 import ./choices { Choice, Reach, count_beside, has_no_repeat, is_due, is_listed }
 import ./defect { Category, Defect }
+import ./filters { Filters }
 import ./index { Index }
 import ./planner { Plan }
-import ./selection { are_at, count_for, picks, shown_by }
+import ./selection { count_for, picks, shown_by }
 
 pub type Positive = Int where it >= 1, "has to be at least 1"
 
@@ -24,16 +25,6 @@ pub data Query {
 pub Query is cli.Cli { inside as "--inside PLACE", plan as "--plan" }
 pub Query is Json
 
-// A query's filters, for a command that takes every match and not a page of them.
-pub data Filters {
-  trade: List<Text> = [],       // match this trade
-  status: List<Text> = [],      // match this status
-  contractor: List<Text> = [],  // match this contractor, or '' for none
-  location: List<Text> = [],    // match what's in this place, such as "Blk 1/L2"
-}
-
-pub Filters is cli.Cli
-
 pub data Counts { category: Category, choices: List<Choice> }
 
 pub data Answer {
@@ -47,41 +38,16 @@ pub data Answer {
 
 pub Answer is Json
 
-// Returns the chosen names for each of `Category.all`.
-fn Query.selected(self) -> List<Set<Text>> {
-  claim succeeds
-    == (cleaned(:trade, @trade) succeeds
-      and cleaned(:status, @status) succeeds
-      and cleaned(:contractor, @contractor) succeeds
-      and cleaned(:location, @location) succeeds)
+// A query lists the four fields itself only so that it's read rightly. With a `Filters` inside it,
+// its help would have that type's wording, and a session would report faults in another order.
+fn Query.filters(self) -> Filters {
+  claim result.trade == @trade and result.status == @status
+  claim result.contractor == @contractor and result.location == @location
 
-  // Each option filters its own category.
-  claim if succeeds {
-    result.size == Category.all.size
-      and result[Int(Category.trade)] == cleaned(:trade, @trade)
-      and result[Int(Category.status)] == cleaned(:status, @status)
-      and result[Int(Category.contractor)] == cleaned(:contractor, @contractor)
-      and result[Int(Category.location)] == cleaned(:location, @location)
-  }
-
-  Category.all.map(category => cleaned(category, match category {
-    :trade => @trade
-    :status => @status
-    :contractor => @contractor
-    :location => @location
-  }))
+  Filters { trade: @trade, status: @status, contractor: @contractor, location: @location }
 }
 
-fn cleaned(category: Category, typed: [Text]) -> Set<Text> {
-  claim succeeds == every value in typed { category.clean(value) succeeds }
-  claim if succeeds {
-    every name: Text {
-      result.has(name) == any value in typed { category.clean(value) == name }
-    }
-  }
-
-  Set.of(typed.map(value => category.clean(value)))
-}
+fn Query.selected(self) -> List<Set<Text>> { @filters().selected() }
 
 fn Query.reach(self) -> Reach {
   // The place is cleaned as a location in a filter is.
@@ -159,18 +125,11 @@ pub fn Query.answer(self, index: Index) -> Answer {
 
   selected = @selected()
   reach = @reach()
-  filters = selection.filters_for(selected, index)
+  by_facet = selection.filters_for(selected, index)
   slot_count = index.register.slots.size
-  plan = @plan else planner.choose(planner.selected_entries(index.facets, filters), slot_count)
-  var found = plan.run(index.facets, filters, slot_count)
-
-  // A removed defect's slot has no tags. So it's in no count, but it matches if there's no filter.
-  found.slots.retain(slot => index.register.slots[slot] is not none)
-  prove if index.is_filed() {
-    are_at(shown_by(selected, index.register.slots), found.slots, index.register.slots)
-  } by {
-    selection.matches_are_shown(found.slots, filters, selected, index)
-  }
+  plan = @plan else planner.choose(planner.selected_entries(index.facets, by_facet), slot_count)
+  var found = plan.run(index.facets, by_facet, slot_count)
+  selection.drop_removed(edit found.slots, index, proof_only(by_facet), proof_only(selected))
 
   prove every own in 0..Category.all.size, name: Text {
     if index.is_filed() {
@@ -178,7 +137,7 @@ pub fn Query.answer(self, index: Index) -> Answer {
         == count_for(selected, own, name, index.register.slots)
     }
   } by {
-    selection.count_is_what_would_show(found.counts, filters, selected, index, own, name)
+    selection.count_is_what_would_show(found.counts, by_facet, selected, index, own, name)
   }
 
   Answer {
@@ -194,32 +153,6 @@ pub fn Query.answer(self, index: Index) -> Answer {
     }),
     plan,
   }
-}
-
-// Returns the query that shows every match on its first page.
-fn Filters.query(self) -> Query {
-  Filters { trade, status, contractor, location } = self
-  Query { trade, status, contractor, location, page_size: Int.max_value(), depth: 1 }
-}
-
-pub fn Filters.selected(self) -> List<Set<Text>> { @query().selected() }
-
-pub fn Filters.matches(self, index: Index) -> List<Defect> {
-  claim succeeds == (@selected() succeeds)
-
-  // They're all the defects that the query would show, in its order.
-  claim if succeeds and index.is_filed() {
-    shown = shown_by(@selected(), index.register.slots)
-    result.size == shown.size and every at, found in result { shown[at] == found }
-  }
-
-  claim if succeeds and index.is_filed() {
-    every found: Defect {
-      result.has(found) == (index.register.holds(found) and selection.shows(@selected(), found))
-    }
-  }
-
-  @query().answer(index).defects
 }
 
 // A count never misleads: someone who picks a listed choice in place of that category's others gets

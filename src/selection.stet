@@ -6,7 +6,9 @@ import ./defect { Category, Defect, is_under, no_contractor }
 import ./facet { Facet }
 import ./index { Index, is_slot_filed, is_tagged }
 import ./names { Names }
-import ./search { Filter, has_right_counts, is_credited, passes, passes_all, passes_others }
+import ./search {
+  Filter, has_right_counts, has_right_slots, is_credited, passes, passes_all, passes_others,
+}
 
 // A defect needs any one of a category's choices, unless there are none.
 spec fn lets_through(chosen: Set<Text>, category: Category, found: Defect) -> Bool {
@@ -131,7 +133,27 @@ fn filter_for(chosen: Set<Text>, names: Names) -> Filter {
   if chosen.is_empty() { :everything } else { :any_of(chosen.filter_map(name => names.find(name))) }
 }
 
-pub proof fn matches_are_shown(
+// A removed defect's slot has no tags. So it's in no count, but a search with no filter finds it.
+pub fn drop_removed(
+  edit found: List<Size>,
+  index: Index,
+  filters: ProofOnly<[Filter]>,
+  selected: ProofOnly<[Set<Text>]>,
+) {
+  proved require has_right_slots(found, index.facets, filters, index.register.slots.size)
+  claim if stand_for(filters, selected, index) {
+    are_at(shown_by(selected, index.register.slots), found, index.register.slots)
+  }
+
+  found.retain(slot => index.register.slots[slot] is not none)
+  prove if stand_for(filters, selected, index) {
+    are_at(shown_by(selected, index.register.slots), found, index.register.slots)
+  } by {
+    matches_are_shown(found, filters, selected, index)
+  }
+}
+
+proof fn matches_are_shown(
   matches: [Size],
   filters: [Filter],
   selected: [Set<Text>],
