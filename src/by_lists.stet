@@ -4,14 +4,14 @@
 import ./ascending { ascends }
 import ./facet { Facet, has_at }
 import ./search {
-  Filter, Found, credit, fits, passes, passes_all, passes_others, is_credited, has_right_slots,
+  FacetFilter, Found, credit, fits, passes, passes_all, passes_others, is_credited, has_right_slots,
   has_right_counts,
 }
 
 // The slots that pass one facet's filter.
 data Passing { own: Size, slots: List<Size> }
 
-spec fn is_passing(list: Passing, facets: [Facet], filters: [Filter]) -> Bool {
+spec fn is_passing(list: Passing, facets: [Facet], filters: [FacetFilter]) -> Bool {
   list.own < facets.size
     and list.own < filters.size
     and filters[list.own] is :any_of(_)
@@ -22,7 +22,7 @@ spec fn is_passing(list: Passing, facets: [Facet], filters: [Filter]) -> Bool {
 }
 
 // Each list is right, and no filter lacks one.
-spec fn cover(lists: [Passing], facets: [Facet], filters: [Filter]) -> Bool {
+spec fn cover(lists: [Passing], facets: [Facet], filters: [FacetFilter]) -> Bool {
   (every list in lists { is_passing(list, facets, filters) }) and every own in 0..filters.size {
     filters[own] is :everything or any list in lists { list.own == own }
   }
@@ -51,7 +51,7 @@ fn union(facet: Facet, choices: [Size]) -> List<Size> {
 }
 
 // The shortest comes first, so that each intersection starts as small as it can.
-fn passing_lists(facets: [Facet], filters: [Filter]) -> List<Passing> {
+fn passing_lists(facets: [Facet], filters: [FacetFilter]) -> List<Passing> {
   claim cover(result, facets, filters)
 
   var lists = List<Passing>()
@@ -162,7 +162,7 @@ fn tally(facet: Facet, among: List<Size>?) -> List<Int> {
 
 fn count_facet(
   facets: [Facet],
-  filters: [Filter],
+  filters: [FacetFilter],
   own: Size,
   lists: [Passing],
   matches: List<Size>?,
@@ -202,14 +202,14 @@ fn count_facet(
 fn every_slot(slot_count: Size) -> List<Size> { List.filled_by(slot_count, slot => Size(slot)) }
 
 // Finds the matches, and counts nothing.
-pub fn passing_slots(facets: [Facet], filters: [Filter], slot_count: Size) -> List<Size> {
+pub fn passing_slots(facets: [Facet], filters: [FacetFilter], slot_count: Size) -> List<Size> {
   proved require fits(facets, filters, slot_count)
   claim has_right_slots(result, facets, filters, slot_count)
 
   intersect(passing_lists(facets, filters), skipped: none) else every_slot(slot_count)
 }
 
-pub fn run(facets: [Facet], filters: [Filter], slot_count: Size) -> Found {
+pub fn run(facets: [Facet], filters: [FacetFilter], slot_count: Size) -> Found {
   proved require fits(facets, filters, slot_count)
   claim has_right_slots(result.slots, facets, filters, slot_count)
   claim has_right_counts(result.counts, facets, filters, slot_count)

@@ -3,7 +3,7 @@
 // own values there would show it.
 import ./facet { Facet, has_at }
 import ./search {
-  Filter, Found, credit, fits, passes, passes_all, passes_others, is_credited, has_right_slots,
+  FacetFilter, Found, credit, fits, passes, passes_all, passes_others, is_credited, has_right_slots,
   has_right_counts,
 }
 
@@ -12,7 +12,7 @@ type Sieve = open | only(List<Bool>)
 
 type Verdict = matches | fails_only(Size) | fails_several
 
-spec fn stands_for(sieve: Sieve, facet: Facet, filter: Filter) -> Bool {
+spec fn stands_for(sieve: Sieve, facet: Facet, filter: FacetFilter) -> Bool {
   match filter {
     :everything => sieve is :open
     :any_of(choices) => sieve is :only(is_chosen)
@@ -21,12 +21,12 @@ spec fn stands_for(sieve: Sieve, facet: Facet, filter: Filter) -> Bool {
   }
 }
 
-spec fn stand_for(sieves: [Sieve], facets: [Facet], filters: [Filter]) -> Bool {
+spec fn stand_for(sieves: [Sieve], facets: [Facet], filters: [FacetFilter]) -> Bool {
   sieves.size == facets.size == filters.size
     and every own in 0..sieves.size { stands_for(sieves[own], facets[own], filters[own]) }
 }
 
-fn Sieve.of(facet: Facet, filter: Filter) -> Sieve {
+fn Sieve.of(facet: Facet, filter: FacetFilter) -> Sieve {
   claim stands_for(result, facet, filter)
 
   :any_of(choices) = filter else return :open
@@ -35,12 +35,12 @@ fn Sieve.of(facet: Facet, filter: Filter) -> Sieve {
   :only(is_chosen)
 }
 
-fn sieves_for(facets: [Facet], filters: [Filter]) -> List<Sieve> {
+fn sieves_for(facets: [Facet], filters: [FacetFilter]) -> List<Sieve> {
   List.filled_by(facets.size, own => Sieve.of(facets[own], filters[own]))
 }
 
 inline fn Sieve.lets_through(self, facet: Facet, slot: Size) -> Bool {
-  claim every filter: Filter {
+  claim every filter: FacetFilter {
     if stands_for(self, facet, filter) { result == passes(facet, filter, slot) }
   }
 
@@ -51,7 +51,7 @@ inline fn judge(
   facets: [Facet],
   sieves: [Sieve],
   slot: Size,
-  filters: ProofOnly<[Filter]>,
+  filters: ProofOnly<[FacetFilter]>,
 ) -> Verdict {
   proved require stand_for(sieves, facets, filters)
   claim (result is :matches) == passes_all(facets, filters, slot)
@@ -103,7 +103,7 @@ fn credit_slot(edit counts: List<List<Int>>, facets: [Facet], slot: Size, verdic
 }
 
 // Finds the matches, and counts nothing.
-pub fn passing_slots(facets: [Facet], filters: [Filter], slot_count: Size) -> List<Size> {
+pub fn passing_slots(facets: [Facet], filters: [FacetFilter], slot_count: Size) -> List<Size> {
   proved require fits(facets, filters, slot_count)
   claim has_right_slots(result, facets, filters, slot_count)
 
@@ -118,7 +118,7 @@ pub fn passing_slots(facets: [Facet], filters: [Filter], slot_count: Size) -> Li
   slots
 }
 
-pub fn run(facets: [Facet], filters: [Filter], slot_count: Size) -> Found {
+pub fn run(facets: [Facet], filters: [FacetFilter], slot_count: Size) -> Found {
   proved require fits(facets, filters, slot_count)
   claim has_right_slots(result.slots, facets, filters, slot_count)
   claim has_right_counts(result.counts, facets, filters, slot_count)

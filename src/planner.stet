@@ -2,12 +2,12 @@
 import ./by_lists
 import ./facet { Facet }
 import ./one_pass
-import ./search { Filter, Found, fits, has_right_counts, has_right_slots }
+import ./search { FacetFilter, Found, fits, has_right_counts, has_right_slots }
 
 pub type Plan = lists | pass
 
 // Returns the total length of the selected choices' lists.
-pub fn selected_entries(facets: [Facet], filters: [Filter]) -> Int {
+pub fn selected_entries(facets: [Facet], filters: [FacetFilter]) -> Int {
   var entries = 0
   for own, filter in filters {
     if filter is :any_of(choices) {
@@ -24,7 +24,7 @@ pub fn choose(entries: Int, slot_count: Size) -> Plan {
   if entries <= slot_count { :lists } else { :pass }
 }
 
-pub fn Plan.run(self, facets: [Facet], filters: [Filter], slot_count: Size) -> Found {
+pub fn Plan.run(self, facets: [Facet], filters: [FacetFilter], slot_count: Size) -> Found {
   proved require fits(facets, filters, slot_count)
   claim has_right_slots(result.slots, facets, filters, slot_count)
   claim has_right_counts(result.counts, facets, filters, slot_count)
@@ -39,7 +39,7 @@ pub fn Plan.run(self, facets: [Facet], filters: [Filter], slot_count: Size) -> F
 pub fn Plan.passing_slots(
   self,
   facets: [Facet],
-  filters: [Filter],
+  filters: [FacetFilter],
   slot_count: Size,
 ) -> List<Size> {
   proved require fits(facets, filters, slot_count)

@@ -2,29 +2,30 @@
 import ./ascending { ascends }
 import ./facet { Facet, has_at }
 
-// A search has one of these for each facet. `any_of([])` lets nothing through.
-pub type Filter = everything | any_of(List<Size>)
+// One category's filter, with its choices as their numbers in that facet. `selection.filters_for`
+// makes these from the names that were typed. `any_of([])` lets nothing through.
+pub type FacetFilter = everything | any_of(List<Size>)
 
 // The slots that pass every filter, in order, and for each facet a count for each of its choices.
 pub data Found { slots: List<Size>, counts: List<List<Int>> }
 
 // Each facet has a filter, and they all have the same slots.
-pub spec fn fits(facets: [Facet], filters: [Filter], slot_count: Int) -> Bool {
+pub spec fn fits(facets: [Facet], filters: [FacetFilter], slot_count: Int) -> Bool {
   filters.size == facets.size and every facet in facets { facet.tags.size == slot_count }
 }
 
-pub spec fn passes(facet: Facet, filter: Filter, slot: Int) -> Bool {
+pub spec fn passes(facet: Facet, filter: FacetFilter, slot: Int) -> Bool {
   match filter {
     :everything => true
     :any_of(choices) => any choice in choices { has_at(facet.tags, slot, choice) }
   }
 }
 
-pub spec fn passes_all(facets: [Facet], filters: [Filter], slot: Int) -> Bool {
+pub spec fn passes_all(facets: [Facet], filters: [FacetFilter], slot: Int) -> Bool {
   every at in 0..min(facets.size, filters.size) { passes(facets[at], filters[at], slot) }
 }
 
-pub spec fn passes_others(facets: [Facet], filters: [Filter], own: Int, slot: Int) -> Bool {
+pub spec fn passes_others(facets: [Facet], filters: [FacetFilter], own: Int, slot: Int) -> Bool {
   every at in 0..min(facets.size, filters.size) {
     at == own or passes(facets[at], filters[at], slot)
   }
@@ -33,7 +34,7 @@ pub spec fn passes_others(facets: [Facet], filters: [Filter], own: Int, slot: In
 // Whether a slot adds to the count beside `choice`, which belongs to the facet numbered `own`.
 pub spec fn is_credited(
   facets: [Facet],
-  filters: [Filter],
+  filters: [FacetFilter],
   own: Int,
   choice: Int,
   slot: Int,
@@ -46,7 +47,7 @@ pub spec fn is_credited(
 pub spec fn has_right_slots(
   slots: [Size],
   facets: [Facet],
-  filters: [Filter],
+  filters: [FacetFilter],
   slot_count: Int,
 ) -> Bool {
   ascends(slots) and every slot: Size {
@@ -57,7 +58,7 @@ pub spec fn has_right_slots(
 pub spec fn has_right_counts(
   counts: [List<Int>],
   facets: [Facet],
-  filters: [Filter],
+  filters: [FacetFilter],
   slot_count: Int,
 ) -> Bool {
   counts.size == facets.size and every own in 0..facets.size {
@@ -73,7 +74,7 @@ pub spec fn has_right_counts(
 pub proof fn counts_are_results(
   counts: [List<Int>],
   facets: [Facet],
-  filters: [Filter],
+  filters: [FacetFilter],
   slot_count: Int,
   own: Size,
   choice: Size,

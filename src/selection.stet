@@ -7,7 +7,7 @@ import ./facet { Facet }
 import ./index { Index, is_slot_filed, is_tagged }
 import ./names { Names }
 import ./search {
-  Filter, has_right_counts, has_right_slots, is_credited, passes, passes_all, passes_others,
+  FacetFilter, has_right_counts, has_right_slots, is_credited, passes, passes_all, passes_others,
 }
 
 // A defect needs any one of a category's choices, unless there are none.
@@ -105,7 +105,7 @@ pub proof fn contractors_share_the_total(
 }
 
 // Each filter lets through the same defects as the names that it was made from.
-pub spec fn stand_for(filters: [Filter], selected: [Set<Text>], index: Index) -> Bool {
+pub spec fn stand_for(filters: [FacetFilter], selected: [Set<Text>], index: Index) -> Bool {
   filters.size == selected.size == Category.all.size
     and every own in 0..filters.size, slot in 0..index.register.slots.size {
       if index.register.slots[slot] is some(found) {
@@ -115,7 +115,7 @@ pub spec fn stand_for(filters: [Filter], selected: [Set<Text>], index: Index) ->
     }
 }
 
-pub fn filters_for(selected: [Set<Text>], index: Index) -> List<Filter> {
+pub fn filters_for(selected: [Set<Text>], index: Index) -> List<FacetFilter> {
   proved require selected.size == Category.all.size
   claim result.size == Category.all.size
   claim if index.is_filed() { stand_for(result, selected, index) }
@@ -124,7 +124,7 @@ pub fn filters_for(selected: [Set<Text>], index: Index) -> List<Filter> {
 }
 
 // A name that no defect has still makes a filter, though it lets nothing through.
-fn filter_for(chosen: Set<Text>, names: Names) -> Filter {
+fn filter_for(chosen: Set<Text>, names: Names) -> FacetFilter {
   claim every facet: Facet, slot: Size {
     passes(facet, result, slot)
       == (chosen.is_empty() or any name in chosen { is_tagged(facet, names, slot, name) })
@@ -137,7 +137,7 @@ fn filter_for(chosen: Set<Text>, names: Names) -> Filter {
 pub fn drop_removed(
   edit found: List<Size>,
   index: Index,
-  filters: ProofOnly<[Filter]>,
+  filters: ProofOnly<[FacetFilter]>,
   selected: ProofOnly<[Set<Text>]>,
 ) {
   proved require has_right_slots(found, index.facets, filters, index.register.slots.size)
@@ -155,7 +155,7 @@ pub fn drop_removed(
 
 proof fn matches_are_shown(
   matches: [Size],
-  filters: [Filter],
+  filters: [FacetFilter],
   selected: [Set<Text>],
   index: Index,
 ) {
@@ -198,7 +198,7 @@ proof fn picking_is_filtering(matches: [Size], slots: [Defect?], selected: [Set<
 
 pub proof fn count_is_what_would_show(
   counts: [List<Int>],
-  filters: [Filter],
+  filters: [FacetFilter],
   selected: [Set<Text>],
   index: Index,
   own: Size,

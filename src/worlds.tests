@@ -1,6 +1,6 @@
 // Small generated searches, and their answers worked out the slow way from the spec's words.
 import ./facet { Facet }
-import ./search { Filter, Found }
+import ./search { FacetFilter, Found }
 
 pub type Choice = Size where it < 3
 
@@ -15,11 +15,11 @@ pub fn World.facets(self) -> List<Facet> {
   })
 }
 
-pub fn World.filters(self) -> List<Filter> {
+pub fn World.filters(self) -> List<FacetFilter> {
   @chosen.map(chosen => if chosen is some(choices) {
-    Filter.any_of(choices.map(choice => Size(choice)))
+    FacetFilter.any_of(choices.map(choice => Size(choice)))
   } else {
-    Filter.everything
+    FacetFilter.everything
   })
 }
 
