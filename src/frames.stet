@@ -1,29 +1,26 @@
 // Checksummed records, laid end to end in a file that a crash may cut short.
 //
-// A frame is its payload's size (8 bytes), the payload's checksum (4), the header's checksum (4)
-// and the payload. The header's checksum also covers the file's salt and the frame's offset, so
-// bytes that were left by an older file, or that sit inside a payload, don't pass for a frame.
+// A frame is a prefix and then a payload. The prefix is the payload's size (8 bytes), the payload's
+// checksum (4) and its own checksum (4). That also covers the file's salt and the frame's offset,
+// so bytes that were left by an older file, or that sit inside a payload, don't pass for a frame.
 import crc
 
-pub const header_size = 16
+pub const prefix_size = 16
 
 pub data Place { salt: u64, offset: Size }
-
-// The payloads of the whole frames at the start of some bytes, and how many bytes those take.
-pub data Frames { payloads: List<[u8]>, size: Size }
 
 pub data Damaged { offset: Size }
 
 pub fn Place.plus(self, size: Size) -> Place { Place { ..self, offset: @offset + size } }
 
 // Returns where the next frame goes, after one with this payload.
-pub fn Place.after(self, payload: [u8]) -> Place { @plus(header_size + payload.size) }
+pub fn Place.after(self, payload: [u8]) -> Place { @plus(prefix_size + payload.size) }
 
 fn Place.checksum(self, fields: [u8]) -> u32 {
   crc.crc32c(crc.crc32c(crc.crc32c(0, @salt.le_bytes()), u64(@offset).le_bytes()), fields)
 }
 
-pub fn header(place: Place, payload: [u8]) -> List<u8> {
+pub fn prefix(place: Place, payload: [u8]) -> List<u8> {
   var out = List<u8>()
   out.put_le64(u64(payload.size))
   out.put_le32(crc.crc32c(0, payload))
@@ -31,26 +28,27 @@ pub fn header(place: Place, payload: [u8]) -> List<u8> {
   out
 }
 
-pub fn frame(place: Place, payload: [u8]) -> List<u8> { header(place, payload) + payload }
+pub fn frame(place: Place, payload: [u8]) -> List<u8> { prefix(place, payload) + payload }
 
 // Returns the payload of the frame that `bytes` start with, if it's whole.
 pub fn first(place: Place, bytes: [u8]) -> [u8]? {
-  claim if result is some(payload) { header_size + payload.size <= bytes.size }
+  claim if result is some(payload) { prefix_size + payload.size <= bytes.size }
 
-  if bytes.size < header_size or bytes.le32(12) != place.checksum(bytes[..12]) { return none }
+  if bytes.size < prefix_size or bytes.le32(12) != place.checksum(bytes[..12]) { return none }
   size = try bytes.le64(0)
-  if size > u64(bytes.size - header_size) { return none }
-  payload = bytes[header_size..header_size + Int(size)]
+  if size > u64(bytes.size - prefix_size) { return none }
+  payload = bytes[prefix_size..prefix_size + Int(size)]
   if bytes.le32(8) == crc.crc32c(0, payload) { payload } else { none }
 }
 
-// Reads frames until one isn't whole. A frame is written only once those before it are on the disk,
-// so a crash can tear just the last. A whole frame after a broken one therefore means damage.
-pub fn read(place: Place, bytes: [u8]) -> Frames {
+// Returns the frames' payloads, up to one that isn't whole. A frame is written only once those
+// before it are on the disk, so a crash can tear just the last. A whole frame after a broken one
+// therefore means damage.
+pub fn read(place: Place, bytes: [u8]) -> List<[u8]> {
   var payloads = List<[u8]>(), size: Size = 0
   while first(place.plus(size), bytes[size..]) is some(payload) {
     payloads.push(payload)
-    size += header_size + payload.size
+    size += prefix_size + payload.size
   }
 
   for at in size + 1..bytes.size {
@@ -59,5 +57,5 @@ pub fn read(place: Place, bytes: [u8]) -> Frames {
     }
   }
 
-  Frames { payloads, size }
+  payloads
 }

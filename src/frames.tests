@@ -10,9 +10,8 @@ test "a cut anywhere leaves exactly the frames before it" (payloads: List<List<u
   bytes = joined(payloads)
   size = Int(cut) % (bytes.size + 1)
   found = read(start, bytes[..size])
-  kept = found.payloads.size
-  expect found.payloads.map(payload => copy payload) == payloads[..kept]
-  expect found.size == joined(payloads[..kept]).size
+  kept = found.size
+  expect found.map(payload => copy payload) == payloads[..kept]
   expect kept == payloads.size or joined(payloads[..kept + 1]).size > size
 }
 
@@ -23,13 +22,13 @@ test "a flipped bit is damage before the last frame, and a torn end in it" {
   if at < 19 {
     expect read(start, bytes) fails Damaged { offset: 100 }
   } else {
-    expect read(start, bytes).size == 19
+    expect read(start, bytes) is [[1, 2, 3]]
   }
 }
 
 test "zeros, and frames from another file or offset, aren't frames" {
   bytes = joined([[1], [2]])
-  expect read(start, List.filled(64, u8(0))).size == 0
-  expect read(Place { ..start, salt: 8 }, bytes).size == 0
-  expect read(start.plus(1), bytes).size == 0
+  expect read(start, List.filled(64, u8(0))).is_empty()
+  expect read(Place { ..start, salt: 8 }, bytes).is_empty()
+  expect read(start.plus(1), bytes).is_empty()
 }

@@ -12,7 +12,7 @@ const unmarked_magic = "facets1\n"  // An older file has this, and no marks.
 
 pub const salt_offset = magic.size
 const marks_offset = salt_offset + 8
-const mark_size = frames.header_size + 8
+const mark_size = frames.prefix_size + 8
 pub const size = marks_offset + 2 * mark_size
 
 pub type Mark = Size where it < 2

@@ -224,7 +224,7 @@ fn unassigned_slots(defects: [Defect]) -> List<Size> {
 }
 
 // Adds the list of the defects that have no contractor, which an older snapshot lacks.
-pub fn Snapshot.list_unassigned(edit self) {
+pub fn Snapshot.upgrade(edit self) {
   claim @defects == old @defects and @facets.size == old @facets.size
   claim every own, earlier in old @facets {
     if own == Int(Category.contractor)

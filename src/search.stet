@@ -69,28 +69,6 @@ pub spec fn has_right_counts(
   }
 }
 
-// The rule as the spec words it: each count is the number of results that a search would have with
-// that choice alone in its facet, and with the other filters kept.
-pub proof fn counts_are_results(
-  counts: [List<Int>],
-  facets: [Facet],
-  filters: [FacetFilter],
-  slot_count: Int,
-  own: Size,
-  choice: Size,
-) {
-  require fits(facets, filters, slot_count), has_right_counts(counts, facets, filters, slot_count)
-  require own < facets.size, choice < facets[own].lists.size
-  claim counts[own][choice] == range_list(0, slot_count)
-    .count(slot => passes_all(facets, filters.with_item_at(own, :any_of([choice])), slot))
-
-  alone = filters.with_item_at(own, :any_of([choice]))
-
-  prove every slot: Int {
-    is_credited(facets, filters, own, choice, slot) == passes_all(facets, alone, slot)
-  }
-}
-
 // Adds one to the count of each choice that a slot is tagged with.
 pub fn credit(edit counts: List<Int>, tags: [Size]) {
   proved require ascends(tags)

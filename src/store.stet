@@ -155,7 +155,7 @@ fn decode(contents: [u8]) -> Store {
   payload =
     frames.first(start, contents[start.offset..]) else fail Problem.damaged(header.salt_offset)
   var snapshot = bytes.try_decode<Snapshot>(payload) else fail Problem.damaged(start.offset)
-  snapshot.list_unassigned()
+  snapshot.upgrade()
   index = Index.restore(snapshot) else fail Problem.damaged(start.offset)
 
   var store = Store { index, start, end: start.after(payload) }
@@ -198,20 +198,18 @@ fn Store.replay(edit self, log: [u8]) {
 
   // It makes every edit before any seal, in order, and no others.
   claim if succeeds and frames.read(old @end, log) returns whole {
-    changes = whole.payloads[
-      ..whole.payloads.find_where(payload => payload.is_empty()) else whole.payloads.size
-    ]
+    changes = whole[..whole.find_where(payload => payload.is_empty()) else whole.size]
     every defect: Defect {
       @index.register.holds(defect)
         == is_left_by_log(changes, defect, (old @index).register.holds(defect))
     }
   }
 
-  found = frames.read(@end, log) catch e { fail Problem.damaged(e.offset) }
-  for done, payload in found.payloads {
+  payloads = frames.read(@end, log) catch e { fail Problem.damaged(e.offset) }
+  for done, payload in payloads {
     invariant every defect: Defect {
       @index.register.holds(defect)
-        == is_left_by_log(found.payloads[..done], defect, (old @index).register.holds(defect))
+        == is_left_by_log(payloads[..done], defect, (old @index).register.holds(defect))
     }
 
     if payload.is_empty() { return }
@@ -239,5 +237,5 @@ fn encode(take index: Index) -> (List<u8>, List<u8>) {
   salt = Random.bytes(8).le64(0) else panic("eight bytes make a salt")
   start = Place { salt, offset: header.size }
   payload = bytes.encode(index.into_snapshot())
-  (header.encode(start.after(payload)) + frames.header(start, payload), payload)
+  (header.encode(start.after(payload)) + frames.prefix(start, payload), payload)
 }

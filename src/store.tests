@@ -156,7 +156,7 @@ test "a small edit writes just its frame and one mark" (history: History) {
 // Whether a byte is in the mark that the last change wrote.
 fn is_in_newer_mark(store: Store, at: Size) -> Bool {
   offset = header.mark_offset(1 - (store.spare_mark else panic("the last change finished")))
-  offset <= at < offset + frames.header_size + 8
+  offset <= at < offset + frames.prefix_size + 8
 }
 
 test "damage to any byte outside the newer mark is reported, and isn't written over" {

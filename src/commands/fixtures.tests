@@ -7,7 +7,7 @@ pub const before_marks: [u8] = embed "../../test/stores/before_marks.db"
 
 // In that file, these are where the closing of D1 starts, and the empty frame that follows it.
 pub const last_edit_offset = 288
-pub const seal_offset = before_marks.size - frames.header_size
+pub const seal_offset = before_marks.size - frames.prefix_size
 
 // That store, as a crash just before the end of its last edit would have left it.
 pub const torn_before_marks: [u8] = before_marks[..seal_offset - 1]
