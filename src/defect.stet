@@ -180,7 +180,7 @@ pub type Revision {
 }
 
 // Checks the fields that were typed, whether for a new defect, an amendment or an update.
-pub fn Revision.of(
+pub inline fn Revision.of(
   trade: Str?,
   status: Str?,
   contractor: Str?,
@@ -220,7 +220,7 @@ spec fn FieldChange.turns<T: Equal>(self, before: T, after: T) -> Bool {
   }
 }
 
-pub fn Defect.revised(take self, take revision: Revision) -> Defect {
+pub inline fn Defect.revised(take self, take revision: Revision) -> Defect {
   claim result.id == old @id
   claim (old revision).trade.turns(old @trade, result.trade)
   claim (old revision).status.turns(old @status, result.status)
