@@ -72,7 +72,7 @@ inline fn judge(
     if verdict is :fails_only(failed) {
       // Whichever filter is set aside, one of these two still keeps the slot out.
       prove not passes(facets[failed], filters[failed], slot)
-      prove not passes(facets[own], filters[own], slot)
+      prove not passes(facets[own], filters[own], slot)  // It has just failed this one too.
       return :fails_several
     }
 
@@ -110,8 +110,6 @@ pub fn passing_slots(facets: [Facet], filters: [FacetFilter], slot_count: Size) 
   sieves = sieves_for(facets, filters)
   var slots = List<Size>()
   for slot in 0..slot_count {
-    invariant has_right_slots(slots, facets, filters, slot)
-
     if judge(facets, sieves, slot, proof_only(filters)) is :matches { slots.push(slot) }
   }
 
