@@ -47,8 +47,6 @@ fn Query.filters(self) -> Filters {
   Filters { trade: @trade, status: @status, contractor: @contractor, location: @location }
 }
 
-fn Query.selected(self) -> List<Set<Text>> { @filters().selected() }
-
 fn Query.reach(self) -> Reach {
   // The place is cleaned as a location in a filter is.
   claim succeeds == (@inside is not some(typed) or Category.location.clean(typed) succeeds)
@@ -108,22 +106,28 @@ spec fn Query.has_right_choices(
 
 pub fn Query.answer(self, index: Index) -> Answer {
   // It refuses only a name that can't be cleaned.
-  claim succeeds == (@selected() succeeds and @reach() succeeds)
+  claim succeeds == (@filters().selected() succeeds and @reach() succeeds)
 
   // The page and the totals are those of the defects whose own fields pass the filters.
   claim if succeeds and index.is_filed() {
-    @has_right_page(result, shown_by(@selected(), index.register.slots))
+    @has_right_page(result, shown_by(@filters().selected(), index.register.slots))
   }
 
   // Each category lists the right choices, each with the number of defects that it would show.
   claim if succeeds and index.is_filed() {
     result.counts.size == Category.all.size and every own, counts in result.counts {
       counts.category == Category.all[own]
-        and @has_right_choices(counts.choices, @selected(), @reach(), own, index.register.slots)
+        and @has_right_choices(
+          counts.choices,
+          @filters().selected(),
+          @reach(),
+          own,
+          index.register.slots,
+        )
     }
   }
 
-  selected = @selected()
+  selected = @filters().selected()
   reach = @reach()
   by_facet = selection.filters_for(selected, index)
   slot_count = index.register.slots.size
@@ -161,13 +165,13 @@ pub proof fn count_comes_true(index: Index, query: Query, next: Query, own: Size
   require index.is_filed(), own < Category.all.size
   claim if query.answer(index) returns first and next.answer(index) returns second {
     if first.counts[own].choices.has(choice)
-        and picks(query.selected(), own, choice.value, next.selected()) {
+        and picks(query.filters().selected(), own, choice.value, next.filters().selected()) {
       second.total == choice.count
     }
   }
 
-  if query.selected() returns before
-      and next.selected() returns after
+  if query.filters().selected() returns before
+      and next.filters().selected() returns after
       and picks(before, own, choice.value, after) {
     selection.picking_shows_the_count(before, own, choice.value, after, index.register.slots)
   }
@@ -201,12 +205,12 @@ pub proof fn inside_only_shortens(index: Index, query: Query) {
     }
   }
 
-  prove (plain.selected() succeeds) == (query.selected() succeeds)
+  prove (plain.filters().selected() succeeds) == (query.filters().selected() succeeds)
   prove plain.reach() succeeds
   if query.answer(index) returns branch
       and plain.answer(index) returns whole
-      and query.selected() returns selected
-      and plain.selected() returns same {
+      and query.filters().selected() returns selected
+      and plain.filters().selected() returns same {
     prove identical(selected, same)
     prove every own in 0..Category.all.size, choice in branch.counts[own].choices {
       is_listed(whole.counts[own].choices, choice.value)
@@ -231,7 +235,7 @@ pub proof fn contractors_add_up(index: Index, query: Query) {
     answer.counts[Int(Category.contractor)].choices.sum(choice => choice.count) == answer.total
   }
 
-  if query.answer(index) returns answer and query.selected() returns selected {
+  if query.answer(index) returns answer and query.filters().selected() returns selected {
     listed = answer.counts[Int(Category.contractor)].choices
     selection.contractors_share_the_total(listed, selected, index.register.slots)
   }

@@ -153,7 +153,7 @@ pub fn drop_removed(
   }
 }
 
-proof fn matches_are_shown(
+pub proof fn matches_are_shown(
   matches: [Size],
   filters: [FacetFilter],
   selected: [Set<Text>],
